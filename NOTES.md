@@ -1,0 +1,14 @@
+# Notes
+
+## Open questions
+- **What happens to a post that no list asks for?** SPEC.md says that every pick is made from the lists, so it is published as vacant, for staff to settle. Handing it out anyway could give a party health when it wanted health only if finance had gone.
+- **Do the lists become public at closing?** SPEC.md publishes only the sequence, so they don't. After closing, a list can be read by its party and by staff. A what-if gives away parts of the lists, so it is for staff alone.
+- **Which rule settles ties?** SPEC.md names none, so staff choose one for each round, and it is published with the round.
+
+## Rules that must always hold
+1. A turn goes to the party with the highest seats / (posts so far + 1), of those whose lists ask for something that they can have. Fractions are compared exactly, and only the published rule settles a tie.
+2. A party gets the first wish on its list that can be granted at its turn, and never a post that it didn't ask for, or whose conditions don't hold.
+3. No post is given twice, and a committee's chair and deputy never come from the same party.
+4. A post reserved for the opposition never goes to a governing party.
+5. Nobody reads a wish list before closing. Only its own party seals or replaces it, and only before the closing time.
+6. What has been published never changes: neither the terms and the tie rule, nor the sequence. Asking about a member changing parties changes nothing.
