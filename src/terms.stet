@@ -33,6 +33,9 @@ pub data Terms { tie_rule: TieRule, parties: Parties, committees: Committees }
 
 pub Terms is Json
 
+pub type CommitteeIndex = Int where 0 <= it < max_committees
+pub data Post { committee: CommitteeIndex, office: Office }
+
 pub fn Terms.has_distinct_codes(self) -> Bool {
   Set.of(@parties.map(party => party.code[..])).size == @parties.size
     and Set.of(@committees.map(committee => committee.code[..])).size == @committees.size
