@@ -32,10 +32,13 @@ pub fn Board.holder(self, post: Post) -> Size? {
   @holders[slot(post)]
 }
 
+pub spec fn Board.free_slots(self) -> Int { @holders.count(holder => holder is none) }
+
 pub fn Board.add(edit self, pick: Pick) {
   proved require not is_gone(@picks, pick.post)
 
   claim @picks == old @picks + [pick]
+  claim @free_slots() < (old self).free_slots()
 
   @picks.push(pick)
   @holders[slot(pick.post)] = pick.party
