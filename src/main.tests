@@ -1,5 +1,5 @@
-import server/scenarios { anonymous }
-import ./scenes { clerk, sample_round, server_settings }
+import server/scenarios { anonymous, power_loss, start, wait }
+import ./scenes { clerk, open_round, sample_round, server_settings }
 
 with scenarios
 
@@ -29,5 +29,37 @@ test "a round with unsound terms is refused" {
     ] {
       expect clerk().post("/rounds", sample_round.replace(sound, unsound)).status() == 400
     }
+  })
+}
+
+test "anyone can read the tie rule beforehand, even after a power failure" {
+  with_server(() => {
+    round = open_round()
+    power_loss()
+    start([])
+    expect anonymous().get(round).text_at("terms.tie_rule") == "more_seats"
+    expect anonymous().get("/rounds/unknown").status() == 404
+  })
+}
+
+test "rounds are listed in pages, newest first" {
+  with_server(() => {
+    older = open_round()
+    newer = open_round()
+    first = anonymous().get("/rounds?limit=1")
+    second = anonymous().get("/rounds?limit=1&from={first.text_at("next")}")
+    expect newer == "/rounds/{first.text_at("rounds.0.id")}"
+    expect older == "/rounds/{second.text_at("rounds.0.id")}"
+  })
+}
+
+test "staff can withdraw a round, but only before its closing time" {
+  with_server(() => {
+    (early, late) = (open_round(), open_round())
+    expect anonymous().post("{early}/withdraw", "").status() == 401
+    expect clerk().post("{early}/withdraw", "").status() == 204
+    expect anonymous().get(early).text_at("status") == "withdrawn"
+    wait(1h)
+    expect clerk().post("{late}/withdraw", "").text_at("error") == "not_open"
   })
 }

@@ -1,19 +1,47 @@
-// The routes that open rounds and publish their terms.
+// The routes that open, publish and withdraw rounds.
 import error
 import json { Json }
-import server/http { Created, Reply, Request, Response, Staff }
+import server/http { Anyone, Created, Reply, Request, Response, Staff }
 import server/verbs { Verbs }
 import ./state { database, Round }
 import ./terms { Name, Terms }
 
-pub fn add_routes(edit router: http.Router<Text>) { router.write("POST /rounds", open) }
+pub fn add_routes(edit router: http.Router<Text>) {
+  router.write("POST /rounds", open)
+  router.read("GET /rounds", list)
+  router.read("GET /rounds/:id", show)
+  router.write("POST /rounds/:id/withdraw", withdraw)
+}
 
-data NewRound is Json { title: Name, closes_at: Moment, terms: Terms }
-data RoundView is Json { id: Text, title: Text, closes_at: Moment, terms: Terms }
+type Status = open | withdrawn
+
+fn status_of(round: Round) -> Status {
+  match round.stage {
+    :open => :open
+    :withdrawn => :withdrawn
+  }
+}
+
+data RoundView is Json { id: Text, title: Text, closes_at: Moment, status: Status, terms: Terms }
 
 fn view(id: Str, round: Round) -> RoundView {
-  RoundView { id, title: round.title, closes_at: round.closes_at, terms: round.terms }
+  RoundView {
+    id,
+    title: round.title,
+    closes_at: round.closes_at,
+    status: status_of(round),
+    terms: round.terms,
+  }
 }
+
+// Fails with 409 once the round's time is up, or it has been withdrawn.
+pub fn check_open(round: Round, now: Moment) {
+  if not round.is_open_at(now) {
+    fail error.conflict("The round is no longer open.", code: "not_open")
+  }
+}
+
+data NewRound is Json { title: Name, closes_at: Moment, terms: Terms }
 
 fn open(caller: Staff<Text>, request: Request, new: NewRound) -> Response {
   error.check(
@@ -28,5 +56,35 @@ fn open(caller: Staff<Text>, request: Request, new: NewRound) -> Response {
     round = Round { title: new.title, closes_at: new.closes_at, terms: new.terms }
     state.rounds.insert(id, round)
     Created(view(id, round)).respond()
+  })
+}
+
+type PageSize = Int where 1 <= it <= 200
+data Paging is http.Query { from: Text = "", limit: PageSize = 50 }
+
+data Summary { id: Text, title: Text, closes_at: Moment, status: Status }
+data Page { rounds: List<Summary>, next: Text? }
+Page is Json { writes_null = true }
+
+fn list(_: Anyone, request: Request, paging: Paging) -> Page {
+  database.read(request, state => {
+    page = state.rounds.all().reversed().page(paging.from, paging.limit, (id, round) => {
+      some(Summary { id, title: round.title, closes_at: round.closes_at, status: status_of(round) })
+    })
+
+    Page { rounds: page.items, next: page.next }
+  })
+}
+
+fn show(_: Anyone, request: Request, id: Str) -> RoundView {
+  database.read(request, state => view(id, error.found(state.rounds.get(id))))
+}
+
+fn withdraw(caller: Staff<Text>, request: Request, id: Str) -> Response {
+  database.write(request, caller, (state, tx) => {
+    round = error.found(state.rounds.get(id))
+    check_open(round, tx.now)
+    state.rounds.put(id, Round { ..round, stage: :withdrawn })
+    http.empty(204)
   })
 }

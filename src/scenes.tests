@@ -15,3 +15,8 @@ pub const sample_round = `{"title":"Spring","closes_at":"2027-03-01T10:00:00Z","
   + `{"code":"green","name":"Green","seats":3,"governing":false}],"committees":[`
   + `{"code":"finance","name":"Finance"},{"code":"health","name":"Health"},`
   + `{"code":"audit","name":"Audit","reserved":["chair"]}]}}`
+
+// Opens the sample round, and returns its path.
+pub fn open_round() -> Text {
+  "/rounds/{clerk().post("/rounds", sample_round).text_at("id")}"
+}

@@ -3,8 +3,12 @@ import server/saved_state { Tx }
 import server/store
 import ./terms { Name, Terms }
 
+pub type Stage = open | withdrawn
+
 // One sharing out of posts, as after an election.
-pub data Round { title: Name, closes_at: Moment, terms: Terms }
+pub data Round { title: Name, closes_at: Moment, terms: Terms, stage: Stage = :open }
+
+pub fn Round.is_open_at(self, now: Moment) -> Bool { @stage is :open and now < @closes_at }
 
 pub type State { pub rounds: store.Table<Text, Round> = store.Table() }
 pub State is store.Tables
@@ -16,7 +20,13 @@ pub State is saved_state.Stored {
     // A new table won't compile until it's listed here.
     State { rounds } = after
 
-    is_fixed = rounds.all_old_rows(before.rounds, _ => false)
+    is_fixed = rounds.all_changes(before.rounds, (_, old_round, new_round) => {
+      was = old_round else return true
+      round = new_round else return false
+      Round { ..round, stage: was.stage } == was
+        and (was.stage is :open or round.stage == was.stage)
+    })
+
     kept_fixed = tx.keeps_rule("what has been published never changes", is_fixed)
     proved require kept_fixed
   }

@@ -1,0 +1,35 @@
+// These tests break each rule in `State.rules` on purpose. The routes never do, so nothing else
+// would notice if a rule were weakened.
+import ./samples { sample_terms }
+
+const closing_time = Moment.epoch() + 1h
+const in_time = closing_time - 1ms
+
+fn round_at(stage: Stage) -> Round {
+  Round { title: "Spring", closes_at: closing_time, terms: sample_terms([6, 4], 2), stage }
+}
+
+// Whether the rules let `user_id` make this edit, to a State whose round "r" is at this stage.
+fn is_allowed(stage: Stage, user_id: Str, now: Moment, make_edit: fn(edit State)) -> Bool {
+  var before = State {}
+  before.rounds.put("r", round_at(stage))
+  var after = copy before, tx = saved_state.fake_tx(user_id, now)
+  make_edit(edit after)
+  saved_state.run_rules(before, after, edit tx)
+  tx.broken_rule is none
+}
+
+fn may_move(from: Stage, to: Stage, now: Moment) -> Bool {
+  is_allowed(from, "clerk", now, state => state.rounds.put("r", round_at(to)))
+}
+
+test "a round's terms are never edited or removed" {
+  var edited = round_at(:open)
+  edited.terms.tie_rule = :fewer_seats
+  expect not is_allowed(:open, "clerk", in_time, state => state.rounds.put("r", edited))
+  expect not is_allowed(:open, "clerk", in_time, state => state.rounds.remove("r"))
+}
+
+test "a withdrawal is final" {
+  expect may_move(:open, :withdrawn, in_time) and not may_move(:withdrawn, :open, in_time)
+}
