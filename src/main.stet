@@ -8,11 +8,13 @@ import server/config
 import server/http
 import server/saved_state
 import ./access
+import ./party_keys
 import ./rounds
 import ./state { database }
 
 fn add_routes(edit router: http.Router<Text>) {
   rounds.add_routes(edit router)
+  party_keys.add_routes(edit router)
   router.health("/healthz", () => true)
 }
 

@@ -1,5 +1,5 @@
 import server/scenarios { anonymous, power_loss, start, wait }
-import ./scenes { clerk, open_round, sample_round, server_settings }
+import ./scenes { clerk, open_round, sample_round, server_settings, whip }
 
 with scenarios
 
@@ -61,5 +61,19 @@ test "staff can withdraw a round, but only before its closing time" {
     expect anonymous().get(early).text_at("status") == "withdrawn"
     wait(1h)
     expect clerk().post("{late}/withdraw", "").text_at("error") == "not_open"
+  })
+}
+
+test "a party's key opens no staff route, and ends when another is issued" {
+  with_server(() => {
+    round = open_round()
+    red = whip(round, "red")
+    for path in ["/rounds", "{round}/withdraw", "{round}/parties/blue/key"] {
+      expect red.post(path, "").status() == 403
+    }
+
+    _ = whip(round, "red")
+    expect red.post("/rounds", "").status() == 401
+    expect clerk().post("{round}/parties/pink/key", "").status() == 404
   })
 }

@@ -20,3 +20,8 @@ pub const sample_round = `{"title":"Spring","closes_at":"2027-03-01T10:00:00Z","
 pub fn open_round() -> Text {
   "/rounds/{clerk().post("/rounds", sample_round).text_at("id")}"
 }
+
+// Issues the party a new key, and returns a client that uses it.
+pub fn whip(round: Str, code: Str) -> TestClient {
+  as_user(code).with_login(clerk().post("{round}/parties/{code}/key", ""), token_at: "key")
+}

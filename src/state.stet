@@ -1,6 +1,8 @@
 // The stored data, and the rules that every change to it has to keep.
+import error
 import server/saved_state { Tx }
 import server/store
+import ./access
 import ./terms { Name, Terms }
 
 pub type Stage = open | withdrawn
@@ -10,15 +12,35 @@ pub data Round { title: Name, closes_at: Moment, terms: Terms, stage: Stage = :o
 
 pub fn Round.is_open_at(self, now: Moment) -> Bool { @stage is :open and now < @closes_at }
 
-pub type State { pub rounds: store.Table<Text, Round> = store.Table() }
+// A round's id, and a party's position in its terms.
+pub type PartyRef = (Text, Int)
+
+pub data PartyKey { hash: Text }
+pub data KeyIndexes { hash: store.Index<Text> }
+
+KeyIndexes is store.Indexes<PartyRef, PartyKey> {
+  fn add_keys(edit self, _party: PartyRef, key: PartyKey) { @hash.add_unique(key.hash) }
+}
+
+pub type State {
+  pub rounds: store.Table<Text, Round> = store.Table(),
+  pub keys: store.Table<PartyRef, PartyKey, store.InMemory, KeyIndexes> = store.Table(),
+}
+
 pub State is store.Tables
 
 pub const database = saved_state.Database<State>.new()
 
 pub State is saved_state.Stored {
+  // A key may be replaced while a request that used it is still running.
+  fn check_caller(self, user: saved_state.AppUser, _now: Moment) {
+    hash = user.key_hash else return
+    if @keys.find(it => it.hash, hash) is none { fail error.new(401, code: "key_replaced") }
+  }
+
   fn rules(before: State, after: State, edit tx: Tx) {
     // A new table won't compile until it's listed here.
-    State { rounds } = after
+    State { rounds, keys } = after
 
     is_fixed = rounds.all_changes(before.rounds, (_, old_round, new_round) => {
       was = old_round else return true
@@ -29,5 +51,8 @@ pub State is saved_state.Stored {
 
     kept_fixed = tx.keeps_rule("what has been published never changes", is_fixed)
     proved require kept_fixed
+
+    by_staff = keys.all_changes(before.keys, (_, _, _) => tx.role == access.staff_role)
+    tx.guard_rule("only staff issue keys", by_staff)
   }
 }

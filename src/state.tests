@@ -11,9 +11,10 @@ fn round_at(stage: Stage) -> Round {
 
 // Whether the rules let `user_id` make this edit, to a State whose round "r" is at this stage.
 fn is_allowed(stage: Stage, user_id: Str, now: Moment, make_edit: fn(edit State)) -> Bool {
+  role = if user_id == "clerk" { access.staff_role } else { 0 }
   var before = State {}
   before.rounds.put("r", round_at(stage))
-  var after = copy before, tx = saved_state.fake_tx(user_id, now)
+  var after = copy before, tx = saved_state.fake_tx(user_id, now, role)
   make_edit(edit after)
   saved_state.run_rules(before, after, edit tx)
   tx.broken_rule is none
@@ -32,4 +33,11 @@ test "a round's terms are never edited or removed" {
 
 test "a withdrawal is final" {
   expect may_move(:open, :withdrawn, in_time) and not may_move(:withdrawn, :open, in_time)
+}
+
+test "only staff issue keys" {
+  user_id = each("clerk", "party:r:0", "")
+  key = PartyKey { hash: "ab" }
+  expect is_allowed(:open, user_id, in_time, state => state.keys.put(("r", 0), key))
+    == (user_id == "clerk")
 }

@@ -40,3 +40,7 @@ pub fn Terms.has_distinct_codes(self) -> Bool {
   Set.of(@parties.map(party => party.code[..])).size == @parties.size
     and Set.of(@committees.map(committee => committee.code[..])).size == @committees.size
 }
+
+pub fn Terms.find_party(self, code: Str) -> Size? {
+  @parties.find_where(party => party.code == code)
+}
