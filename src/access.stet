@@ -3,6 +3,7 @@ import codec
 import server/auth
 import server/config
 import server/http
+import server/saved_state { Tx }
 import ./state { database }
 
 const party_role = 0
@@ -21,4 +22,8 @@ pub fn sign_in(staff: config.Tokens, request: http.SignInRequest) -> auth.SignIn
       database.state().keys.find(it => it.hash, codec.hex(hash)) else return :unknown
     :found(party_user_id(round_id, party), party_role)
   })
+}
+
+pub fn may_seal(tx: Tx, round_id: Str, party: Int) -> Bool {
+  tx.role == party_role and tx.user_id == party_user_id(round_id, party)
 }

@@ -8,13 +8,18 @@ import server/config
 import server/http
 import server/saved_state
 import ./access
+import ./lists
 import ./party_keys
 import ./rounds
+import ./sealed_list
 import ./state { database }
+
+claim never uses sealed_list.SealedList.unseal
 
 fn add_routes(edit router: http.Router<Text>) {
   rounds.add_routes(edit router)
   party_keys.add_routes(edit router)
+  lists.add_routes(edit router)
   router.health("/healthz", () => true)
 }
 

@@ -1,5 +1,6 @@
+import tasks
 import server/scenarios { anonymous, power_loss, start, wait }
-import ./scenes { clerk, open_round, sample_round, server_settings, whip }
+import ./scenes { clerk, list_of, open_round, sample_round, server_settings, whip }
 
 with scenarios
 
@@ -75,5 +76,44 @@ test "a party's key opens no staff route, and ends when another is issued" {
     _ = whip(round, "red")
     expect red.post("/rounds", "").status() == 401
     expect clerk().post("{round}/parties/pink/key", "").status() == 404
+  })
+}
+
+test "a party can replace its list until the closing time" {
+  with_server(() => {
+    round = open_round()
+    (red, path) = (whip(round, "red"), "{round}/parties/red/list")
+    expect red.put(path, list_of(["health chair"])).int_at("revision") == 1
+    expect red.put(path, list_of(["health chair", "sport chair"])).text_at("field")
+      == "wishes[1].committee"
+    expect red.put(path, list_of([])).int_at("revision") == 2
+    wait(1h)
+    expect red.put(path, list_of([])).text_at("error") == "not_open"
+
+    receipts = anonymous().get("{round}/receipts")
+    expect receipts.int_at("receipts.size") == 1
+    expect receipts.text_at("receipts.0.party") == "red"
+      and receipts.int_at("receipts.0.revision") == 2
+  })
+}
+
+test "nobody else can seal a party's list" {
+  with_server(() => {
+    round = open_round()
+    for other in [clerk(), whip(round, "blue"), whip(open_round(), "red")] {
+      expect other.put("{round}/parties/red/list", list_of([])).status() == 403
+    }
+  })
+}
+
+test "lists that are sealed at once each get a revision of their own" {
+  with_server(() => {
+    round = open_round()
+    red = whip(round, "red")
+    revisions = simulate(only: [], () => tasks.map_index(3, _ => {
+      red.put("{round}/parties/red/list", list_of([])).int_at("revision")
+    }))
+
+    expect revisions.sorted() == [1, 2, 3]
   })
 }

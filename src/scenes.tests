@@ -25,3 +25,9 @@ pub fn open_round() -> Text {
 pub fn whip(round: Str, code: Str) -> TestClient {
   as_user(code).with_login(clerk().post("{round}/parties/{code}/key", ""), token_at: "key")
 }
+
+// A list of wishes with no conditions, from posts such as "health chair".
+pub fn list_of(posts: [Str]) -> Text {
+  wishes = posts.map(post => `{"committee":"` + post.replace(" ", `","office":"`) + `"}`)
+  `{"wishes":[` + wishes.join(",") + "]}"
+}

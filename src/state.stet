@@ -3,6 +3,7 @@ import error
 import server/saved_state { Tx }
 import server/store
 import ./access
+import ./sealed_list { SealedList }
 import ./terms { Name, Terms }
 
 pub type Stage = open | withdrawn
@@ -25,6 +26,7 @@ KeyIndexes is store.Indexes<PartyRef, PartyKey> {
 pub type State {
   pub rounds: store.Table<Text, Round> = store.Table(),
   pub keys: store.Table<PartyRef, PartyKey, store.InMemory, KeyIndexes> = store.Table(),
+  pub lists: store.Table<PartyRef, SealedList> = store.Table(),
 }
 
 pub State is store.Tables
@@ -40,7 +42,7 @@ pub State is saved_state.Stored {
 
   fn rules(before: State, after: State, edit tx: Tx) {
     // A new table won't compile until it's listed here.
-    State { rounds, keys } = after
+    State { rounds, keys, lists } = after
 
     is_fixed = rounds.all_changes(before.rounds, (_, old_round, new_round) => {
       was = old_round else return true
@@ -54,5 +56,17 @@ pub State is saved_state.Stored {
 
     by_staff = keys.all_changes(before.keys, (_, _, _) => tx.role == access.staff_role)
     tx.guard_rule("only staff issue keys", by_staff)
+
+    by_own_party =
+      lists.all_changes(before.lists, ((id, party), _, _) => access.may_seal(tx, id, party))
+    kept_own = tx.keeps_rule("only its party changes a list", by_own_party)
+    proved require kept_own
+
+    in_time = lists.all_changes(before.lists, ((id, _), _, _) => {
+      before.rounds.get(id) is some(round) and round.stage is :open and tx.now < round.closes_at
+    })
+
+    kept_in_time = tx.keeps_rule("a list changes only while its round is open", in_time)
+    proved require kept_in_time
   }
 }

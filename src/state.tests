@@ -41,3 +41,17 @@ test "only staff issue keys" {
   expect is_allowed(:open, user_id, in_time, state => state.keys.put(("r", 0), key))
     == (user_id == "clerk")
 }
+
+fn may_seal(stage: Stage, user_id: Str, now: Moment) -> Bool {
+  is_allowed(stage, user_id, now, state => state.lists.put(("r", 0), SealedList([], now, 1)))
+}
+
+test "only its party changes a list" {
+  expect may_seal(:open, "party:r:0", in_time)
+  expect not may_seal(:open, each("party:r:1", "party:s:0", "clerk", ""), in_time)
+}
+
+test "a list changes only while its round is open" {
+  expect not may_seal(:open, "party:r:0", closing_time)
+  expect not may_seal(:withdrawn, "party:r:0", in_time)
+}

@@ -44,3 +44,7 @@ pub fn Terms.has_distinct_codes(self) -> Bool {
 pub fn Terms.find_party(self, code: Str) -> Size? {
   @parties.find_where(party => party.code == code)
 }
+
+pub fn Terms.find_committee(self, code: Str) -> Size? {
+  @committees.find_where(committee => committee.code == code)
+}

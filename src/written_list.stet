@@ -1,0 +1,58 @@
+// A wish list as a party writes it, with codes in place of positions.
+import error
+import json { Json }
+import ./terms { Code, Office, Post, Terms }
+import ./wishes { Condition, Test, Wish }
+
+type WrittenTest = gone | free | held_by(Code) | not_held_by(Code)
+
+data WrittenCondition { committee: Code, office: Office, state: WrittenTest }
+type WrittenConditions = List<WrittenCondition> where it.size <= 8
+
+data WrittenWish { committee: Code, office: Office, only_if: WrittenConditions = [] }
+type WrittenWishes = List<WrittenWish> where it.size <= 500
+
+pub type WrittenList { wishes: WrittenWishes }
+pub WrittenList is Json
+
+// Fails with 400, and the field's path, if the list names something that the round doesn't have.
+pub fn WrittenList.resolve(self, terms: Terms) -> List<Wish> {
+  var resolved = List<Wish>()
+  for rank, wish in @wishes {
+    path = "wishes[{rank}]"
+    post = resolve_post(terms, wish.committee, wish.office, path)
+    var only_if = List<Condition>()
+    for at, condition in wish.only_if {
+      only_if.push(condition.resolve(terms, "{path}.only_if[{at}]"))
+    }
+
+    resolved.push(Wish { post, only_if })
+  }
+
+  resolved
+}
+
+fn WrittenCondition.resolve(self, terms: Terms, path: Str) -> Condition {
+  Condition {
+    post: resolve_post(terms, @committee, @office, path),
+    test: match @state {
+      :gone => :gone
+      :free => :free
+      :held_by(code) => :held_by(resolve_party(terms, code, path))
+      :not_held_by(code) => :not_held_by(resolve_party(terms, code, path))
+    },
+  }
+}
+
+fn resolve_post(terms: Terms, code: Str, office: Office, path: Str) -> Post {
+  committee = error.check_field(
+    "{path}.committee",
+    terms.find_committee(code),
+    "isn't a committee of this round",
+  )
+  Post { committee, office }
+}
+
+fn resolve_party(terms: Terms, code: Str, path: Str) -> Size {
+  error.check_field("{path}.state", terms.find_party(code), "doesn't name a party of this round")
+}
