@@ -8,18 +8,21 @@ import server/config
 import server/http
 import server/saved_state
 import ./access
+import ./closing
 import ./lists
 import ./party_keys
 import ./rounds
 import ./sealed_list
 import ./state { database }
 
-claim never uses sealed_list.SealedList.unseal
+// Lists are unsealed only to close their round.
+claim never uses sealed_list.SealedList.unseal except [closing.close, state.State.rules]
 
 fn add_routes(edit router: http.Router<Text>) {
   rounds.add_routes(edit router)
   party_keys.add_routes(edit router)
   lists.add_routes(edit router)
+  closing.add_job(edit router)
   router.health("/healthz", () => true)
 }
 

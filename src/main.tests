@@ -1,5 +1,5 @@
 import tasks
-import server/scenarios { anonymous, power_loss, start, wait }
+import server/scenarios { anonymous, kill, move_clock, power_loss, start, wait }
 import ./scenes { clerk, list_of, open_round, sample_round, server_settings, whip }
 
 with scenarios
@@ -115,5 +115,30 @@ test "lists that are sealed at once each get a revision of their own" {
     }))
 
     expect revisions.sorted() == [1, 2, 3]
+  })
+}
+
+test "a round closes by itself at its time, unless it was withdrawn" {
+  with_server(() => {
+    (round, withdrawn) = (open_round(), open_round())
+    _ = clerk().post("{withdrawn}/withdraw", "")
+    wait(59m)
+    expect anonymous().get(round).text_at("status") == "open"
+    wait(1m)
+    expect anonymous().get(round).text_at("status") == "closed"
+    expect anonymous().get(withdrawn).text_at("status") == "withdrawn"
+  })
+}
+
+test "a round closes once a stopped server is back, and no clock can reopen it" {
+  with_server(() => {
+    round = open_round()
+    kill()
+    wait(2h)
+    start([])
+    wait(1s)
+    move_clock(-2h)
+    expect anonymous().get(round).text_at("status") == "closed"
+    expect whip(round, "red").put("{round}/parties/red/list", list_of([])).status() == 409
   })
 }

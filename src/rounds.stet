@@ -13,12 +13,13 @@ pub fn add_routes(edit router: http.Router<Text>) {
   router.write("POST /rounds/:id/withdraw", withdraw)
 }
 
-type Status = open | withdrawn
+type Status = open | withdrawn | closed
 
 fn status_of(round: Round) -> Status {
   match round.stage {
     :open => :open
     :withdrawn => :withdrawn
+    :closed(_) => :closed
   }
 }
 

@@ -3,15 +3,26 @@ import error
 import server/saved_state { Tx }
 import server/store
 import ./access
+import ./allocation
+import ./board { Pick }
 import ./sealed_list { SealedList }
 import ./terms { Name, Terms }
+import ./wishes { Wish }
 
-pub type Stage = open | withdrawn
+pub type Stage = open | withdrawn | closed(List<Pick>)
 
 // One sharing out of posts, as after an election.
 pub data Round { title: Name, closes_at: Moment, terms: Terms, stage: Stage = :open }
 
 pub fn Round.is_open_at(self, now: Moment) -> Bool { @stage is :open and now < @closes_at }
+
+pub data RoundIndexes { closes: store.Due }
+
+RoundIndexes is store.Indexes<Text, Round> {
+  fn add_keys(edit self, _id: Text, round: Round) {
+    if round.stage is :open { @closes.add(round.closes_at) }
+  }
+}
 
 // A round's id, and a party's position in its terms.
 pub type PartyRef = (Text, Int)
@@ -24,7 +35,7 @@ KeyIndexes is store.Indexes<PartyRef, PartyKey> {
 }
 
 pub type State {
-  pub rounds: store.Table<Text, Round> = store.Table(),
+  pub rounds: store.Table<Text, Round, store.InMemory, RoundIndexes> = store.Table(),
   pub keys: store.Table<PartyRef, PartyKey, store.InMemory, KeyIndexes> = store.Table(),
   pub lists: store.Table<PartyRef, SealedList> = store.Table(),
 }
@@ -32,6 +43,14 @@ pub type State {
 pub State is store.Tables
 
 pub const database = saved_state.Database<State>.new()
+
+// Each party's wishes, in the order of the terms. A party that sealed no list has none.
+pub fn State.unseal_lists(self, id: Str, terms: Terms) -> List<List<Wish>> {
+  List.filled_by(
+    terms.parties.size,
+    party => @lists.read((id, party), list => list.unseal()) else [],
+  )
+}
 
 pub State is saved_state.Stored {
   // A key may be replaced while a request that used it is still running.
@@ -53,6 +72,20 @@ pub State is saved_state.Stored {
 
     kept_fixed = tx.keeps_rule("what has been published never changes", is_fixed)
     proved require kept_fixed
+
+    closes_by_rules = rounds.all_changes(before.rounds, (id, old_round, new_round) => {
+      round = new_round else return true
+      :closed(picks) = round.stage else return true
+      old_round == new_round
+        or (tx.now >= round.closes_at
+          and picks == allocation.allocate(round.terms, before.unseal_lists(id, round.terms)))
+    })
+
+    kept_closing = tx.keeps_rule(
+      "a round closes when its time is up, with the picks from its lists",
+      closes_by_rules,
+    )
+    proved require kept_closing
 
     by_staff = keys.all_changes(before.keys, (_, _, _) => tx.role == access.staff_role)
     tx.guard_rule("only staff issue keys", by_staff)

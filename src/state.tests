@@ -1,6 +1,6 @@
 // These tests break each rule in `State.rules` on purpose. The routes never do, so nothing else
 // would notice if a rule were weakened.
-import ./samples { sample_terms }
+import ./samples { chair, sample_terms }
 
 const closing_time = Moment.epoch() + 1h
 const in_time = closing_time - 1ms
@@ -54,4 +54,12 @@ test "only its party changes a list" {
 test "a list changes only while its round is open" {
   expect not may_seal(:open, "party:r:0", closing_time)
   expect not may_seal(:withdrawn, "party:r:0", in_time)
+}
+
+test "a round closes when its time is up, with the picks from its lists, and for good" {
+  made_up = Stage.closed([Pick { party: 0, post: chair(0) }])
+  expect may_move(:open, :closed([]), closing_time)
+  expect not may_move(:open, :closed([]), in_time)
+  expect not may_move(:open, made_up, closing_time)
+  expect not may_move(made_up, each(:open, :withdrawn, :closed([])), closing_time)
 }
