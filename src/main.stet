@@ -11,6 +11,7 @@ import ./access
 import ./closing
 import ./lists
 import ./party_keys
+import ./results
 import ./rounds
 import ./sealed_list
 import ./state { database }
@@ -22,6 +23,7 @@ fn add_routes(edit router: http.Router<Text>) {
   rounds.add_routes(edit router)
   party_keys.add_routes(edit router)
   lists.add_routes(edit router)
+  results.add_routes(edit router)
   closing.add_job(edit router)
   router.health("/healthz", () => true)
 }

@@ -1,6 +1,9 @@
 import tasks
 import server/scenarios { anonymous, kill, move_clock, power_loss, start, wait }
-import ./scenes { clerk, list_of, open_round, sample_round, server_settings, whip }
+import ./scenes {
+  clerk, list_of, open_round, sample_round, sample_turns, sealed_round, server_settings, turns_in,
+  wait_until_closing_in, whip,
+}
 
 with scenarios
 
@@ -140,5 +143,47 @@ test "a round closes once a stopped server is back, and no clock can reopen it" 
     move_clock(-2h)
     expect anonymous().get(round).text_at("status") == "closed"
     expect whip(round, "red").put("{round}/parties/red/list", list_of([])).status() == 409
+  })
+}
+
+test "the sequence is published at closing, with its passes, ties and vacancies" {
+  with_server(() => {
+    round = sealed_round()
+    expect clerk().get("{round}/result").text_at("error") == "not_closed"
+    wait(1h)
+    published = anonymous().get("{round}/result")
+    expect turns_in(published) == sample_turns
+    expect published.json_at("turns.0.passed") == `["red"]`
+    expect published.json_at("turns.1.passed") == "[]"
+    expect published.json_at("turns.2.won_tie_against") == `["green"]`
+    expect published.json_at("turns.4.passed") == `["red"]`
+    expect published.json_at("turns.4.won_tie_against") == "[]"
+    expect published.json_at("committees.2")
+      == `{"committee":"audit","chair":"green","deputy":null}`
+    expect published.json_at("parties.1") == `{"party":"blue","seats":4,"posts":2}`
+  })
+}
+
+test "whatever fails at closing, the same sequence is published" {
+  set_time_limit(120s)
+  with_server(() => {
+    round = sealed_round()
+    wait_until_closing_in(1s)
+    simulate(() => wait(2s))
+    wait(2m)
+    expect turns_in(anonymous().get("{round}/result")) == sample_turns
+  })
+}
+
+test "a list that races the closing counts if and only if it was accepted" {
+  with_server(() => {
+    round = open_round()
+    (red, path) = (whip(round, "red"), "{round}/parties/red/list")
+    expect red.put(path, list_of(["finance chair"])).status() == 200
+    wait_until_closing_in(each(50ms, 1ms, 0ms))
+    status = simulate(only: [], () => red.put(path, list_of(["health chair"])).status())
+    wait(1s)
+    turns = turns_in(anonymous().get("{round}/result")).join(", ")
+    expect (status, turns[..]) is (200, "1 red 6 1 health chair") | (409, "1 red 6 1 finance chair")
   })
 }

@@ -1,5 +1,6 @@
 // Helpers for the tests that run the real server on a simulated network, disk and clock.
-import server/scenarios { TestClient, as_user }
+import time
+import server/scenarios { Reply, wait, TestClient, as_user }
 
 pub const server_settings: List<Text> = ["STAFF_TOKENS=clerk:[REDACTED]"]
 
@@ -16,6 +17,11 @@ pub const sample_round = `{"title":"Spring","closes_at":"2027-03-01T10:00:00Z","
   + `{"code":"finance","name":"Finance"},{"code":"health","name":"Health"},`
   + `{"code":"audit","name":"Audit","reserved":["chair"]}]}}`
 
+pub fn wait_until_closing_in(left: Duration) {
+  closes_at = time.parse("2027-03-01T10:00:00Z") else panic("it's a valid time")
+  wait(closes_at - left - Clock.now())
+}
+
 // Opens the sample round, and returns its path.
 pub fn open_round() -> Text {
   "/rounds/{clerk().post("/rounds", sample_round).text_at("id")}"
@@ -31,3 +37,41 @@ pub fn list_of(posts: [Str]) -> Text {
   wishes = posts.map(post => `{"committee":"` + post.replace(" ", `","office":"`) + `"}`)
   `{"wishes":[` + wishes.join(",") + "]}"
 }
+
+// Red wants health only if finance has gone, and tries for a chair that's reserved.
+pub const red_list = `{"wishes":[{"committee":"audit","office":"chair","only_if":[]},`
+  + `{"committee":"health","office":"chair","only_if":[`
+  + `{"committee":"finance","office":"chair","state":"gone"}]},`
+  + `{"committee":"finance","office":"deputy","only_if":[`
+  + `{"committee":"finance","office":"chair","state":{"held_by":"blue"}}]}]}`
+
+// Opens the sample round, seals a list for each party, and returns the round's path.
+pub fn sealed_round() -> Text {
+  round = open_round()
+  for (code, list) in [
+    ("red", copy red_list),
+    ("blue", list_of(["finance chair", "finance deputy", "health deputy"])),
+    ("green", list_of(["health chair", "audit chair", "audit deputy"])),
+  ] {
+    expect whip(round, code).put("{round}/parties/{code}/list", list).status() == 200
+  }
+
+  round
+}
+
+// The turns of the report at this path, which is empty or ends in a dot.
+pub fn turns_in(reply: Reply, path: Str = "") -> List<Text> {
+  List.filled_by(reply.int_at("{path}turns.size"), at => {
+    fields = ["turn", "party", "seats", "divisor", "committee", "office"]
+    fields.map(field => reply.text_at("{path}turns.{at}.{field}")).join(" ")
+  })
+}
+
+// What comes of `sealed_round`, worked out by hand.
+pub const sample_turns: List<Text> = [
+  "1 blue 4 1 finance chair",
+  "2 red 6 1 health chair",
+  "3 red 6 2 finance deputy",
+  "4 green 3 1 audit chair",
+  "5 blue 4 2 health deputy",
+]

@@ -16,6 +16,11 @@ pub data Round { title: Name, closes_at: Moment, terms: Terms, stage: Stage = :o
 
 pub fn Round.is_open_at(self, now: Moment) -> Bool { @stage is :open and now < @closes_at }
 
+pub fn Round.picks(self) -> List<Pick> {
+  :closed(picks) = @stage else fail error.conflict("The round hasn't closed.", code: "not_closed")
+  picks
+}
+
 pub data RoundIndexes { closes: store.Due }
 
 RoundIndexes is store.Indexes<Text, Round> {
