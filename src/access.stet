@@ -1,10 +1,12 @@
 // Who is calling, and what they may do.
 import codec
+import error
 import server/auth
 import server/config
-import server/http
+import server/http { SignedIn }
 import server/saved_state { Tx }
-import ./state { database }
+import ./state { database, State }
+import ./wishes { Wish }
 
 const party_role = 0
 pub const staff_role = 1
@@ -27,3 +29,20 @@ pub fn sign_in(staff: config.Tokens, request: http.SignInRequest) -> auth.SignIn
 pub fn may_seal(tx: Tx, round_id: Str, party: Int) -> Bool {
   tx.role == party_role and tx.user_id == party_user_id(round_id, party)
 }
+
+// Before closing, not even its own party can read a list, since staff can issue themselves its key.
+pub fn read_list(state: State, caller: SignedIn<Text>, round_id: Str, party: Int) -> List<Wish> {
+  claim if succeeds { state.rounds.row(round_id)?.stage is some(:closed(_)) }
+  claim if succeeds {
+    caller.role == staff_role or caller.id == party_user_id(round_id, party)
+  }
+
+  if caller.role != staff_role and caller.id != party_user_id(round_id, party) {
+    fail error.forbidden("Only its party and staff may read a list.", code: "not_your_list")
+  }
+
+  check_closed(state, round_id)
+  error.found(state.lists.get((round_id, party))).unseal()
+}
+
+fn check_closed(state: State, round_id: Str) { _ = error.found(state.rounds.get(round_id)).picks() }

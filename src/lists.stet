@@ -11,6 +11,7 @@ import ./written_list { WrittenList }
 
 pub fn add_routes(edit router: http.Router<Text>) {
   router.write("PUT /rounds/:id/parties/:code/list", seal)
+  router.read("GET /rounds/:id/parties/:code/list", show)
   router.read("GET /rounds/:id/receipts", list_receipts)
 }
 
@@ -41,6 +42,13 @@ fn seal(
     list = SealedList(written.resolve(round.terms), tx.now, earlier + 1)
     state.lists.put((id, party), list)
     http.json_of(200, receipt(code, list))
+  })
+}
+
+fn show(caller: SignedIn<Text>, request: Request, id: Str, code: Str) -> WrittenList {
+  database.read(request, state => {
+    terms = error.found(state.rounds.get(id)).terms
+    WrittenList(terms, access.read_list(state, caller, id, error.found(terms.find_party(code))))
   })
 }
 

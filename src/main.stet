@@ -16,8 +16,12 @@ import ./rounds
 import ./sealed_list
 import ./state { database }
 
-// Lists are unsealed only to close their round.
-claim never uses sealed_list.SealedList.unseal except [closing.close, state.State.rules]
+// Lists are unsealed only to close their round, or by access.stet once it has closed.
+claim never uses sealed_list.SealedList.unseal except [
+  closing.close,
+  state.State.rules,
+  access.read_list,
+]
 
 fn add_routes(edit router: http.Router<Text>) {
   rounds.add_routes(edit router)

@@ -1,8 +1,9 @@
 import tasks
 import server/scenarios { anonymous, kill, move_clock, power_loss, start, wait }
+import server/two_worlds
 import ./scenes {
-  clerk, list_of, open_round, sample_round, sample_turns, sealed_round, server_settings, turns_in,
-  wait_until_closing_in, whip,
+  clerk, list_of, open_round, red_list, sample_round, sample_turns, sealed_round, server_settings,
+  turns_in, wait_until_closing_in, whip,
 }
 
 with scenarios
@@ -185,5 +186,44 @@ test "a list that races the closing counts if and only if it was accepted" {
     wait(1s)
     turns = turns_in(anonymous().get("{round}/result")).join(", ")
     expect (status, turns[..]) is (200, "1 red 6 1 health chair") | (409, "1 red 6 1 finance chair")
+  })
+}
+
+test "nobody reads a list before closing, and then only its party and staff do" {
+  with_server(() => {
+    round = sealed_round()
+    path = "{round}/parties/red/list"
+    readers = [whip(round, "red"), clerk()]
+    rivals = [whip(round, "blue"), whip(open_round(), "red")]
+    for reader in readers { expect reader.get(path).text_at("error") == "not_closed" }
+    wait(1h)
+    for reader in readers { expect reader.get(path).body == red_list }
+    for rival in rivals { expect rival.get(path).status() == 403 }
+    expect anonymous().get(path).status() == 401
+  })
+}
+
+test "the lists of a withdrawn round stay sealed" {
+  with_server(() => {
+    round = sealed_round()
+    _ = clerk().post("{round}/withdraw", "")
+    wait(1h)
+    expect clerk().get("{round}/parties/red/list").status() == 409
+  })
+}
+
+test "outsiders can't learn a wish that was never granted" {
+  two_worlds.run(with_server, worlds => {
+    round = open_round()
+    (red, path) = (whip(round, "red"), "{round}/parties/red/list")
+    _ = worlds.secretly_either(
+      owner: red,
+      outsiders: [whip(round, "blue"), anonymous()],
+      () => red.put(path, list_of(["health chair"])),
+      () => red.put(path, list_of(["audit chair", "health chair", "health deputy"])),
+    )
+
+    wait(1h)
+    worlds.also_get([path])
   })
 }

@@ -16,6 +16,7 @@ pub data Round { title: Name, closes_at: Moment, terms: Terms, stage: Stage = :o
 
 pub fn Round.is_open_at(self, now: Moment) -> Bool { @stage is :open and now < @closes_at }
 
+// Fails with 409 unless the round has closed.
 pub fn Round.picks(self) -> List<Pick> {
   :closed(picks) = @stage else fail error.conflict("The round hasn't closed.", code: "not_closed")
   picks

@@ -56,3 +56,27 @@ fn resolve_post(terms: Terms, code: Str, office: Office, path: Str) -> Post {
 fn resolve_party(terms: Terms, code: Str, path: Str) -> Size {
   error.check_field("{path}.state", terms.find_party(code), "doesn't name a party of this round")
 }
+
+// The reverse of `resolve`.
+pub fn WrittenList.new(terms: Terms, list: [Wish]) -> WrittenList {
+  WrittenList {
+    wishes: list.map(wish => WrittenWish {
+      committee: terms.committees[wish.post.committee].code,
+      office: wish.post.office,
+      only_if: wish.only_if.map(condition => write_condition(terms, condition)),
+    }),
+  }
+}
+
+fn write_condition(terms: Terms, condition: Condition) -> WrittenCondition {
+  WrittenCondition {
+    committee: terms.committees[condition.post.committee].code,
+    office: condition.post.office,
+    state: match condition.test {
+      :gone => :gone
+      :free => :free
+      :held_by(party) => :held_by(terms.parties[party].code)
+      :not_held_by(party) => :not_held_by(terms.parties[party].code)
+    },
+  }
+}

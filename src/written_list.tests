@@ -28,3 +28,7 @@ test "a code that the round doesn't have is refused" {
     ..,
   }
 }
+
+test "a list reads back as it was written" {
+  expect json.encode(WrittenList(sample_terms([6, 4], 3), parse(written))) == written
+}
