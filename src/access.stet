@@ -3,7 +3,7 @@ import codec
 import error
 import server/auth
 import server/config
-import server/http { SignedIn }
+import server/http { SignedIn, Staff }
 import server/saved_state { Tx }
 import ./state { database, State }
 import ./wishes { Wish }
@@ -43,6 +43,13 @@ pub fn read_list(state: State, caller: SignedIn<Text>, round_id: Str, party: Int
 
   check_closed(state, round_id)
   error.found(state.lists.get((round_id, party))).unseal()
+}
+
+pub fn read_all_lists(state: State, _: Staff<Text>, round_id: Str) -> List<List<Wish>> {
+  claim if succeeds { state.rounds.row(round_id)?.stage is some(:closed(_)) }
+
+  check_closed(state, round_id)
+  state.unseal_lists(round_id, error.found(state.rounds.get(round_id)).terms)
 }
 
 fn check_closed(state: State, round_id: Str) { _ = error.found(state.rounds.get(round_id)).picks() }

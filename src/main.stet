@@ -21,6 +21,7 @@ claim never uses sealed_list.SealedList.unseal except [
   closing.close,
   state.State.rules,
   access.read_list,
+  access.read_all_lists,
 ]
 
 fn add_routes(edit router: http.Router<Text>) {

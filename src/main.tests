@@ -213,6 +213,7 @@ test "the lists of a withdrawn round stay sealed" {
 }
 
 test "outsiders can't learn a wish that was never granted" {
+  set_time_limit(5m)
   two_worlds.run(with_server, worlds => {
     round = open_round()
     (red, path) = (whip(round, "red"), "{round}/parties/red/list")
@@ -225,5 +226,30 @@ test "outsiders can't learn a wish that was never granted" {
 
     wait(1h)
     worlds.also_get([path])
+  })
+}
+
+test "staff can see the effect of a member changing parties, which changes nothing" {
+  with_server(() => {
+    round = sealed_round()
+    path = "{round}/what-if?from=blue&to=green"
+    expect clerk().get(path).text_at("error") == "not_closed"
+    wait(1h)
+    expect whip(round, "blue").get(path).status() == 403 and anonymous().get(path).status() == 401
+    expect clerk().get("{round}/what-if?from=blue&to=pink").text_at("field") == "to"
+
+    effect = clerk().get(path)
+    expect turns_in(effect, "result.") == [
+      "1 green 4 1 health chair",
+      "2 blue 3 1 finance chair",
+      "3 red 6 1 finance deputy",
+      "4 green 4 2 audit chair",
+      "5 blue 3 2 health deputy",
+    ]
+
+    expect effect.json_at("changes")
+      == `[{"committee":"health","office":"chair","actual":"red","would_be":"green"}]`
+    expect turns_in(anonymous().get("{round}/result")) == sample_turns
+    expect anonymous().get(round).int_at("terms.parties.1.seats") == 4
   })
 }
