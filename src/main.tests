@@ -1,4 +1,6 @@
 import tasks
+import server/access_test { Customer }
+import server/request_search
 import server/scenarios { anonymous, kill, move_clock, power_loss, start, wait }
 import server/two_worlds
 import ./scenes {
@@ -251,5 +253,31 @@ test "staff can see the effect of a member changing parties, which changes nothi
       == `[{"committee":"health","office":"chair","actual":"red","would_be":"green"}]`
     expect turns_in(anonymous().get("{round}/result")) == sample_turns
     expect anonymous().get(round).int_at("terms.parties.1.seats") == 4
+  })
+}
+
+fn set_up_party(_name: Str) -> Customer {
+  round = open_round()
+  red = whip(round, "red")
+  _ = red.put("{round}/parties/red/list", red_list)
+  Customer { people: [red], staff: [clerk()] }
+}
+
+test "no sequence of requests breaks a rule or gets a 500" (seed: request_search.Seed) {
+  set_time_limit(5m)
+  request_search.run(with_server, seed, set_up_party)
+}
+
+test "whatever fails, an acknowledged list is kept and a retry doesn't seal it twice" {
+  set_time_limit(120s)
+  with_server(() => {
+    round = open_round()
+    red = whip(round, "red").with_header("idempotency-key", "first")
+    path = "{round}/parties/red/list"
+    if simulate(() => red.put(path, red_list)).end is :status(200) {
+      expect anonymous().get("{round}/receipts").int_at("receipts.size") == 1
+    }
+
+    expect red.put(path, red_list).int_at("revision") == 1
   })
 }
