@@ -1,0 +1,111 @@
+// Runs the built server on the largest round that the limits allow, with lists that make closing as
+// slow as it can be, and kills it before the round closes.
+import exec
+import json
+import settings
+import tasks
+import web
+
+const parties = 50
+const committees = 100
+const wishes = 500
+const conditions = 8
+const staff_token = "the-clerks-long-token"
+
+// Starts the server, and waits until it says that it's ready.
+fn start() -> exec.Child {
+  program = settings.program("PROGRAM") else panic("PROGRAM isn't set")
+  options = exec.Start {
+    output: :pipe,
+    error: :inherit,
+    env: [exec.Variable { name: "STAFF_TOKENS", value: "clerk:{staff_token}" }],
+    overrides: exec.any_environment(),
+  }
+
+  :started(server) = exec.start(program, options) else panic("the server didn't start")
+  if Exec.stream(server, :output)?.next() is none { panic("the server didn't start") }
+  server
+}
+
+fn client(token: Str) -> web.Client {
+  url = settings.url("URL") else panic("URL isn't set")
+  web.Client { site: web.site(url), auth: web.bearer_from_secret(copy token, url) }
+}
+
+fn code(number: Int) -> Text { number.zero_pad(40) }
+
+fn objects(size: Size, fields: fn(Int) -> Text) -> Text {
+  "[" + List.filled_by(size, at => `{` + fields(at) + "}").join(",") + "]"
+}
+
+fn named(number: Int) -> Text { "\"code\":\"{code(number)}\",\"name\":\"{"n".repeat(400)}\"" }
+
+fn post(number: Int) -> Text {
+  office = if number % 2 == 0 { "chair" } else { "deputy" }
+  "\"committee\":\"{code(number / 2 % committees)}\",\"office\":\"{office}\""
+}
+
+// The first two parties have a seat each, and the others have all that they may.
+fn terms() -> Text {
+  party_list = objects(parties, at => {
+    "{named(at)},\"seats\":{if at < 2 { 1 } else { 1_000_000 }},\"governing\":false"
+  })
+
+  "\{\"tie_rule\":\"more_seats\",\"parties\":{party_list},\"committees\":{objects(committees, named)}}"
+}
+
+// The two small parties want everything. The others pass at every turn, but only once the last
+// condition of their last wish has been tested.
+fn list_of(party: Int) -> Text {
+  last_post = post(2 * committees - 1)
+  only_if = objects(conditions, at => {
+    "{last_post},\"state\":\"{if party >= 2 and at == conditions - 1 { "gone" } else { "free" }}\""
+  })
+
+  list = objects(
+    wishes,
+    rank => "{if party < 2 { post(rank) } else { copy last_post }},\"only_if\":{only_if}",
+  )
+  "\{\"wishes\":{list}}"
+}
+
+fn main() {
+  var server = start()
+  staff = client(staff_token)
+  closes_at = Clock.now() + 15s
+  new_round = "\{\"title\":\"Largest\",\"closes_at\":\"{closes_at}\",\"terms\":{terms()}}"
+  id = json.parse(staff.post("/rounds", :bytes("application/json", new_round)).body).at("id").text()
+
+  for party in 0..parties {
+    issued = staff.post("/rounds/{id}/parties/{code(party)}/key", :empty)
+    sealing = web.Request { method: "PUT", body: :bytes("application/json", list_of(party)) }
+    _ = client(json.parse(issued.body).at("key").text())
+      .request("/rounds/{id}/parties/{code(party)}/list", sealing)
+  }
+
+  _ = exec.stop(server, :kill, 0s)
+  server = start()
+  while json.parse(staff.get("/rounds/{id}").body).at("status").text() != "closed" {
+    if Clock.now() > closes_at + 20s { panic("the round didn't close") }
+    _ = tasks.sleep(100ms)
+  }
+
+  Console.print("closed {Clock.now() - closes_at} after the closing time")
+  published = json.parse(staff.get("/rounds/{id}/result").body)
+  last_turn = published.at("turns").item(2 * committees - 1)
+  if last_turn.at("party").text() != code(1) or last_turn.at("divisor").int() != committees {
+    panic("the small parties didn't take turns")
+  }
+
+  // With the second party gone, the first can have only the chairs.
+  effect = json.parse(staff.get("/rounds/{id}/what-if?from={code(1)}&to={code(0)}").body)
+  if effect.at("result").at("parties").item(0).at("posts").int() != committees {
+    panic("the move has the wrong effect")
+  }
+
+  if staff.get("/rounds/{id}/parties/{code(2)}/list").body != list_of(2).bytes {
+    panic("a list has changed")
+  }
+
+  if exec.stop(server, :term, 10s) is not :exited(0) { panic("the server didn't stop cleanly") }
+}
