@@ -52,6 +52,15 @@ pub const database = saved_state.Database<State>.new()
 
 // Each party's wishes, in the order of the terms. A party that sealed no list has none.
 pub fn State.unseal_lists(self, id: Str, terms: Terms) -> List<List<Wish>> {
+  claim result.size == terms.parties.size
+  claim every party, unsealed in result {
+    if @lists.row((id, party)) is some(list) {
+      unsealed == list.unseal()
+    } else {
+      unsealed.is_empty()
+    }
+  }
+
   List.filled_by(
     terms.parties.size,
     party => @lists.read((id, party), list => list.unseal()) else [],
