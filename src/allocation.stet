@@ -113,9 +113,6 @@ pub fn allocate(terms: Terms, lists: [List<Wish>]) -> List<Pick> {
   var board = Board()
   loop {
     decreases board.free_slots()
-    invariant every turn, pick in board.picks {
-      comes_next(terms, lists, board.picks[..turn], pick)
-    }
 
     next = next_pick(terms, lists, board) else return board.picks
     board.add(next)

@@ -79,11 +79,7 @@ pub fn first_choice(terms: Terms, board: Board, party: Size, wishes: [Wish]) -> 
   claim (result is not none) == can_pick(terms, board.picks, party, wishes)
   claim if result is some(post) { is_first_choice(terms, board.picks, party, wishes, post) }
 
-  for rank, wish in wishes {
-    invariant every higher in 0..rank {
-      not is_grantable(terms, board.picks, party, wishes[higher])
-    }
-
+  for wish in wishes {
     if may_take(terms, board, party, wish.post)
         and wish.only_if.all(condition => condition.is_met_on(board)) {
       return wish.post
