@@ -26,6 +26,13 @@ pub fn sign_in(staff: config.Tokens, request: http.SignInRequest) -> auth.SignIn
   })
 }
 
+pub fn is_by_staff(tx: Tx) -> Bool { tx.role == staff_role }
+
+// A staff route has already tested its caller, but the proofs of `State.rules` can't see that.
+pub fn check_staff(tx: Tx) {
+  if not is_by_staff(tx) { fail error.forbidden() }
+}
+
 pub fn may_seal(tx: Tx, round_id: Str, party: Int) -> Bool {
   tx.role == party_role and tx.user_id == party_user_id(round_id, party)
 }

@@ -1,7 +1,7 @@
 import tasks
 import server/access_test { Customer }
 import server/request_search
-import server/scenarios { anonymous, kill, move_clock, power_loss, start, wait }
+import server/scenarios { anonymous, kill, move_clock, power_loss, set_disk_fault, start, wait }
 import server/two_worlds
 import ./scenes {
   clerk, list_of, open_round, red_list, sample_round, sample_turns, sealed_round, server_settings,
@@ -68,6 +68,23 @@ test "staff can withdraw a round, but only before its closing time" {
     expect anonymous().get(early).text_at("status") == "withdrawn"
     wait(1h)
     expect clerk().post("{late}/withdraw", "").text_at("error") == "not_open"
+  })
+}
+
+test "once its time is up, a round takes no withdrawal and no list, even before its picks are saved" {
+  with_server(() => {
+    round = sealed_round()
+    red = whip(round, "red")
+    wait_until_closing_in(1s)
+    set_disk_fault(:full)
+    wait(5m)  // By now, the tries to close it are far apart.
+    set_disk_fault(:ok)
+
+    expect clerk().post("{round}/withdraw", "").text_at("error") == "not_open"
+    expect red.put("{round}/parties/red/list", list_of([])).text_at("error") == "not_open"
+    expect anonymous().get("{round}/result").text_at("error") == "not_closed"
+    wait(2m)
+    expect turns_in(anonymous().get("{round}/result")) == sample_turns
   })
 }
 

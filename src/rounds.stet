@@ -3,6 +3,7 @@ import error
 import json { Json }
 import server/http { Anyone, Created, Reply, Request, Response, Staff }
 import server/verbs { Verbs }
+import ./access
 import ./state { database, Round }
 import ./terms { Name, Terms }
 
@@ -83,6 +84,7 @@ fn show(_: Anyone, request: Request, id: Str) -> RoundView {
 
 fn withdraw(caller: Staff<Text>, request: Request, id: Str) -> Response {
   database.write(request, caller, (state, tx) => {
+    access.check_staff(tx)
     round = error.found(state.rounds.get(id))
     check_open(round, tx.now)
     state.rounds.put(id, Round { ..round, stage: :withdrawn })

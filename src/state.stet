@@ -102,8 +102,20 @@ pub State is saved_state.Stored {
     )
     proved require kept_closing
 
-    by_staff = keys.all_changes(before.keys, (_, _, _) => tx.role == access.staff_role)
-    tx.guard_rule("only staff issue keys", by_staff)
+    withdrawn_in_time = rounds.all_changes(before.rounds, (_, old_round, new_round) => {
+      round = new_round else return true
+      round.stage is not :withdrawn
+        or old_round == new_round
+        or (access.is_by_staff(tx) and tx.now < round.closes_at)
+    })
+
+    kept_withdrawal =
+      tx.keeps_rule("only staff withdraw a round, before its closing time", withdrawn_in_time)
+    proved require kept_withdrawal
+
+    by_staff = keys.all_changes(before.keys, (_, _, _) => access.is_by_staff(tx))
+    kept_by_staff = tx.keeps_rule("only staff issue keys", by_staff)
+    proved require kept_by_staff
 
     by_own_party =
       lists.all_changes(before.lists, ((id, party), _, _) => access.may_seal(tx, id, party))

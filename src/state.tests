@@ -35,6 +35,12 @@ test "a withdrawal is final" {
   expect may_move(:open, :withdrawn, in_time) and not may_move(:withdrawn, :open, in_time)
 }
 
+test "only staff withdraw a round, before its closing time" {
+  (user_id, now) = (each("clerk", "party:r:0", ""), each(in_time, closing_time, closing_time + 1h))
+  expect is_allowed(:open, user_id, now, state => state.rounds.put("r", round_at(:withdrawn)))
+    == (user_id == "clerk" and now == in_time)
+}
+
 test "only staff issue keys" {
   user_id = each("clerk", "party:r:0", "")
   key = PartyKey { hash: "ab" }
