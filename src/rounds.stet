@@ -53,6 +53,7 @@ fn open(caller: Staff<Text>, request: Request, new: NewRound) -> Response {
   )
 
   database.write(request, caller, (state, tx) => {
+    access.check_staff(tx)
     error.check(tx.now < new.closes_at, "The closing time has passed.", code: "closes_in_past")
     id = tx.new_id()
     round = Round { title: new.title, closes_at: new.closes_at, terms: new.terms }

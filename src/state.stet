@@ -78,6 +78,21 @@ pub State is saved_state.Stored {
     // A new table won't compile until it's listed here.
     State { rounds, keys, lists } = after
 
+    opens_soundly = rounds.all_changes(before.rounds, (_, old_round, new_round) => {
+      round = new_round else return true
+      old_round is not none
+        or (access.is_by_staff(tx)
+          and round.stage is :open
+          and tx.now < round.closes_at
+          and round.terms.has_distinct_codes())
+    })
+
+    kept_opening = tx.keeps_rule(
+      "only staff open a round, before its closing time and with distinct codes",
+      opens_soundly,
+    )
+    proved require kept_opening
+
     is_fixed = rounds.all_changes(before.rounds, (_, old_round, new_round) => {
       was = old_round else return true
       round = new_round else return false

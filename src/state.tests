@@ -24,6 +24,28 @@ fn may_move(from: Stage, to: Stage, now: Moment) -> Bool {
   is_allowed(from, "clerk", now, state => state.rounds.put("r", round_at(to)))
 }
 
+fn may_open(round: Round, user_id: Str, now: Moment) -> Bool {
+  is_allowed(:open, user_id, now, state => state.rounds.put("new", round))
+}
+
+test "only staff open a round" {
+  user_id = each("clerk", "party:r:0", "")
+  expect may_open(round_at(:open), user_id, in_time) == (user_id == "clerk")
+}
+
+test "a round starts out open, so that its tie rule is published beforehand" {
+  expect not may_open(round_at(each(:open, :closed([]))), "clerk", closing_time)
+  expect not may_open(round_at(:withdrawn), "clerk", in_time)
+}
+
+test "a new round has distinct codes" {
+  var same_party = round_at(:open), same_committee = round_at(:open)
+  same_party.terms.parties[1].code = "p0"
+  same_committee.terms.committees[1].code = "c0"
+  expect not may_open(same_party, "clerk", in_time)
+  expect not may_open(same_committee, "clerk", in_time)
+}
+
 test "a round's terms are never edited or removed" {
   var edited = round_at(:open)
   edited.terms.tie_rule = :fewer_seats

@@ -36,7 +36,15 @@ pub Terms is Json
 pub type CommitteeIndex = Int where 0 <= it < max_committees
 pub data Post { committee: CommitteeIndex, office: Office }
 
+// No code stands for two parties, or for two committees.
+pub spec fn Terms.is_unambiguous(self) -> Bool {
+  @parties.all_distinct(party => party.code)
+    and @committees.all_distinct(committee => committee.code)
+}
+
 pub fn Terms.has_distinct_codes(self) -> Bool {
+  claim result == @is_unambiguous()
+
   Set.of(@parties.map(party => party.code[..])).size == @parties.size
     and Set.of(@committees.map(committee => committee.code[..])).size == @committees.size
 }
