@@ -12,7 +12,7 @@ spec fn is_contender(terms: Terms, lists: [List<Wish>], picks: [Pick], party: In
     and can_pick(terms, picks, party, lists[party])
 }
 
-spec fn is_ahead(terms: Terms, picks: [Pick], party: Int, rival: Int) -> Bool {
+pub spec fn is_ahead(terms: Terms, picks: [Pick], party: Int, rival: Int) -> Bool {
   outranks(
     terms.tie_rule,
     party,

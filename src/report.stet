@@ -1,6 +1,6 @@
 // A sequence of picks as it's published. It's made without the lists, so it can't give them away.
 import json { Json }
-import ./allocation { standing_of }
+import ./allocation { is_ahead, standing_of }
 import ./board { Pick }
 import ./terms { Office, Post, Terms }
 
@@ -15,6 +15,40 @@ pub data Turn {
   won_tie_against: List<Text>,  // Parties with the same quotient, which the tie rule put behind.
 }
 
+// Whether this is a true account of `pick`, which was made after the `earlier` ones.
+spec fn Turn.describes(self, terms: Terms, earlier: [Pick], pick: Pick) -> Bool {
+  picker = terms.parties.get(pick.party) else return false
+  committee = terms.committees.get(pick.post.committee) else return false
+
+  @turn == earlier.size + 1
+    and @party == picker.code
+    and @seats == picker.seats
+    and @divisor == earlier.count(made => made.party == pick.party) + 1
+    and @committee == committee.code
+    and @office == pick.post.office
+    and @passed == codes_ahead(terms, earlier, pick.party, terms.parties.size)
+    and @won_tie_against == codes_tied_behind(terms, earlier, pick.party, terms.parties.size)
+}
+
+// These two look at the parties that are listed before position `end`.
+spec fn codes_ahead(terms: Terms, picks: [Pick], party: Int, end: Int) -> [Text] {
+  range_list(0, end)
+    .filter(rival => is_ahead(terms, picks, rival, party))
+    .map(rival => terms.parties[rival].code)
+}
+
+spec fn codes_tied_behind(terms: Terms, picks: [Pick], party: Int, end: Int) -> [Text] {
+  range_list(0, end)
+    .filter(rival => wins_tie(terms, picks, party, rival))
+    .map(rival => terms.parties[rival].code)
+}
+
+spec fn wins_tie(terms: Terms, picks: [Pick], party: Int, rival: Int) -> Bool {
+  is_ahead(terms, picks, party, rival)
+    and terms.parties[party].seats * (picks.count(pick => pick.party == rival) + 1)
+      == terms.parties[rival].seats * (picks.count(pick => pick.party == party) + 1)
+}
+
 pub data Holders { committee: Text, chair: Text?, deputy: Text? }
 pub data Share { party: Text, seats: Int, posts: Int }
 
@@ -24,11 +58,7 @@ pub Holders is Json { writes_null = true }
 
 pub fn Report.new(terms: Terms, picks: [Pick]) -> Report {
   claim result.turns.size == picks.size
-  claim every at, turn in result.turns {
-    turn.party == terms.parties[picks[at].party].code
-      and turn.committee == terms.committees[picks[at].post.committee].code
-      and turn.office == picks[at].post.office
-  }
+  claim every at, turn in result.turns { turn.describes(terms, picks[..at], picks[at]) }
 
   Report {
     turns: List.filled_by(picks.size, at => describe_turn(terms, picks[..at], picks[at])),
@@ -51,9 +81,14 @@ pub fn holder_code(terms: Terms, picks: [Pick], post: Post) -> Text? {
 }
 
 fn describe_turn(terms: Terms, earlier: [Pick], pick: Pick) -> Turn {
+  claim result.describes(terms, earlier, pick)
+
   picker = standing_of(terms, earlier, pick.party)
   var passed = List<Text>(), won_tie_against = List<Text>()
   for at, party in terms.parties {
+    invariant passed == codes_ahead(terms, earlier, pick.party, at)
+    invariant won_tie_against == codes_tied_behind(terms, earlier, pick.party, at)
+
     if at == pick.party { continue }
     rival = standing_of(terms, earlier, at)
     if rival.goes_before(picker, terms.tie_rule) {
