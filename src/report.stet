@@ -60,6 +60,22 @@ pub fn Report.new(terms: Terms, picks: [Pick]) -> Report {
   claim result.turns.size == picks.size
   claim every at, turn in result.turns { turn.describes(terms, picks[..at], picks[at]) }
 
+  // Each committee has a row, which names the parties that picked its posts.
+  claim result.committees.size == terms.committees.size
+  claim every committee, row in result.committees {
+    row.committee == terms.committees[committee].code
+      and names_holder(row.chair, terms, picks, Post { committee, office: :chair })
+      and names_holder(row.deputy, terms, picks, Post { committee, office: :deputy })
+  }
+
+  // Each party has a row, with its seats and the number of its picks.
+  claim result.parties.size == terms.parties.size
+  claim every party, share in result.parties {
+    share.party == terms.parties[party].code
+      and share.seats == terms.parties[party].seats
+      and share.posts == picks.count(pick => pick.party == party)
+  }
+
   Report {
     turns: List.filled_by(picks.size, at => describe_turn(terms, picks[..at], picks[at])),
     committees: List.filled_by(terms.committees.size, committee => Holders {
@@ -74,8 +90,20 @@ pub fn Report.new(terms: Terms, picks: [Pick]) -> Report {
   }
 }
 
+// Whether `holder` is the code of a party that picked the post, or is none because no party did.
+pub spec fn names_holder(holder: Text?, terms: Terms, picks: [Pick], post: Post) -> Bool {
+  code = holder else return picks.all(pick => pick.post != post)
+  picks.any(
+    pick => pick.post == post
+      and terms.parties.get(pick.party) is some(party)
+      and party.code == code
+  )
+}
+
 // Returns none if the post is vacant.
 pub fn holder_code(terms: Terms, picks: [Pick], post: Post) -> Text? {
+  claim names_holder(result, terms, picks, post)
+
   found = try picks.first_where(pick => pick.post == post)
   terms.parties[found.party].code
 }

@@ -29,3 +29,19 @@ test "a turn names every party that passed, but none that was behind or has no s
   turns = report_on(each(TieRule.all), [8, 0, 2, 9, 1], [[], [], [chair(0)], [], []]).turns
   expect turns.map(turn => turn.passed) == [["p0", "p3"]]
 }
+
+test "the table and the totals show every pick, vacancy and empty-handed party" {
+  wanted: List<Post> = [chair(2), chair(0), deputy(0), deputy(1)]
+  shown = report_on(:more_seats, [6, 4, 1], [wanted, wanted, []])
+  expect shown.committees == [
+    Holders { committee: "c0", chair: "p0", deputy: "p1" },
+    Holders { committee: "c1", chair: none, deputy: "p0" },
+    Holders { committee: "c2", chair: "p1", deputy: none },
+  ]
+
+  expect shown.parties == [
+    Share { party: "p0", seats: 6, posts: 2 },
+    Share { party: "p1", seats: 4, posts: 2 },
+    Share { party: "p2", seats: 1, posts: 0 },
+  ]
+}
