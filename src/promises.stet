@@ -1,6 +1,7 @@
 // What the reader of a report can rely on, whatever the terms and the lists. These claims run from
 // the lists to the report, so nothing can go wrong between the picks and what's shown of them.
 import ./allocation { allocate, is_ahead }
+import ./board { Pick }
 import ./report { Report }
 import ./terms { Terms }
 import ./wishes { can_pick, Wish }
@@ -61,4 +62,58 @@ pub proof fn passes_are_real(terms: Terms, lists: List<List<Wish>>) {
       }
     }
   }
+}
+
+pub proof fn totals_match_the_table(terms: Terms, lists: List<List<Wish>>, party: Size) {
+  require terms.is_unambiguous(), lists.size == terms.parties.size, party < lists.size
+
+  // A party's total is the number of committees in which it's shown.
+  claim if allocate(terms, lists) returns picks and Report(terms, picks) returns shown {
+    share = shown.parties[party]
+    share.posts
+      == shown.committees.count(row => row.chair == share.party or row.deputy == share.party)
+  }
+
+  if allocate(terms, lists) returns picks and Report(terms, picks) returns shown {
+    code = terms.parties[party].code
+    a_committee_for_each_pick(picks, party, terms.committees.size)
+    prove every at, row in shown.committees {
+      (row.chair == code or row.deputy == code) == has_post_in(picks, party, at)
+    }
+  }
+}
+
+spec fn has_post_in(picks: [Pick], party: Int, committee: Int) -> Bool {
+  picks.any(pick => pick.party == party and pick.post.committee == committee)
+}
+
+proof fn a_committee_for_each_pick(picks: [Pick], party: Int, committees: Int) {
+  require every pick in picks { pick.post.committee < committees }
+  require every at, pick in picks {
+    not has_post_in(picks[..at], pick.party, pick.post.committee)
+  }
+
+  claim picks.count(pick => pick.party == party)
+    == range_list(0, committees).count(committee => has_post_in(picks, party, committee))
+
+  if picks.last() is some(last) {
+    earlier = picks[..picks.size - 1]
+    a_committee_for_each_pick(earlier, party, committees)
+    one_more_pick(picks, party, committees)
+  }
+}
+
+proof fn one_more_pick(picks: [Pick], party: Int, end: Int) {
+  require picks.size > 0
+
+  spec last = picks[picks.size - 1]
+  spec earlier = picks[..picks.size - 1]
+
+  require not has_post_in(earlier, last.party, last.post.committee)
+
+  claim range_list(0, end).count(committee => has_post_in(picks, party, committee))
+    == range_list(0, end).count(committee => has_post_in(earlier, party, committee))
+      + if last.party == party and last.post.committee < end { 1 } else { 0 }
+
+  if end > 0 { one_more_pick(picks, party, end - 1) }
 }
