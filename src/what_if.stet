@@ -7,6 +7,9 @@ import ./terms { Office, Party, Post, Seats, Terms }
 
 // Fails with 400 if there's no such move.
 pub fn move_member(terms: Terms, from: Size, to: Size) -> Terms {
+  claim succeeds
+    == (from != to and terms.parties[from].seats > 0 and terms.parties[to].seats < 1_000_000)
+
   // One seat moves, and nothing else changes.
   claim if succeeds {
     Terms { ..result, parties: terms.parties } == terms
@@ -37,9 +40,38 @@ Change is Json { writes_null = true }
 pub type Effect { changes: List<Change>, result: Report }
 pub Effect is Json
 
+// The post's change, or nothing if it stays in the same hands.
+spec fn change_to(terms: Terms, actual_picks: [Pick], picks: [Pick], post: Post) -> [Change] {
+  actual = holder_code(terms, actual_picks, post)
+  would_be = holder_code(terms, picks, post)
+  if actual == would_be { return [] }
+  [
+    Change {
+      committee: terms.committees[post.committee].code,
+      office: post.office,
+      actual,
+      would_be,
+    },
+  ]
+}
+
+// The changes to the committees that are listed before position `end`.
+spec fn changes_until(terms: Terms, actual_picks: [Pick], picks: [Pick], end: Int) -> [Change] {
+  range_list(0, end).flat_map(committee => {
+    change_to(terms, actual_picks, picks, Post { committee, office: :chair })
+      + change_to(terms, actual_picks, picks, Post { committee, office: :deputy })
+  })
+}
+
 pub fn Effect.new(moved: Terms, actual_picks: [Pick], picks: [Pick]) -> Effect {
+  // Each post that changes hands is listed once, and no other is.
+  claim result.changes == changes_until(moved, actual_picks, picks, moved.committees.size)
+  claim result.result == Report(moved, picks)
+
   var changes = List<Change>()
   for at, committee in moved.committees {
+    invariant changes == changes_until(moved, actual_picks, picks, at)
+
     for office in Office.all {
       post = Post { committee: at, office }
       actual = holder_code(moved, actual_picks, post)
