@@ -15,8 +15,56 @@ type WrittenWishes = List<WrittenWish> where it.size <= 500
 pub type WrittenList { wishes: WrittenWishes }
 pub WrittenList is Json
 
+// Whether `list` has the same wishes, in the same order, each with the same conditions.
+pub spec fn WrittenList.means(self, terms: Terms, list: [Wish]) -> Bool {
+  @wishes.size == list.size and every rank, wish in @wishes { wish.means(terms, list[rank]) }
+}
+
+spec fn WrittenWish.means(self, terms: Terms, wish: Wish) -> Bool {
+  names_post(terms, @committee, @office, wish.post)
+    and @only_if.size == wish.only_if.size
+    and every at, condition in @only_if { condition.means(terms, wish.only_if[at]) }
+}
+
+spec fn WrittenCondition.means(self, terms: Terms, condition: Condition) -> Bool {
+  names_post(terms, @committee, @office, condition.post) and match @state {
+    :gone => condition.test is :gone
+    :free => condition.test is :free
+    :held_by(code) => condition.test is :held_by(party) and names_party(terms, code, party)
+    :not_held_by(code) => condition.test is :not_held_by(party) and names_party(terms, code, party)
+  }
+}
+
+spec fn names_post(terms: Terms, code: Str, office: Office, post: Post) -> Bool {
+  terms.committees.get(post.committee) is some(committee)
+    and committee.code == code
+    and post.office == office
+}
+
+spec fn names_party(terms: Terms, code: Str, at: Size) -> Bool {
+  terms.parties.get(at) is some(party) and party.code == code
+}
+
+// Whether the round has every committee and party that the list names.
+pub spec fn WrittenList.fits(self, terms: Terms) -> Bool { @wishes.all(wish => wish.fits(terms)) }
+
+spec fn WrittenWish.fits(self, terms: Terms) -> Bool {
+  terms.committees.any(committee => committee.code == @committee)
+    and @only_if.all(condition => condition.fits(terms))
+}
+
+spec fn WrittenCondition.fits(self, terms: Terms) -> Bool {
+  terms.committees.any(committee => committee.code == @committee) and match @state {
+    :gone | :free => true
+    :held_by(code) | :not_held_by(code) => terms.parties.any(party => party.code == code)
+  }
+}
+
 // Fails with 400, and the field's path, if the list names something that the round doesn't have.
 pub fn WrittenList.resolve(self, terms: Terms) -> List<Wish> {
+  claim succeeds == @fits(terms)
+  claim if succeeds { @means(terms, result) }
+
   var resolved = List<Wish>()
   for rank, wish in @wishes {
     path = "wishes[{rank}]"
@@ -33,6 +81,9 @@ pub fn WrittenList.resolve(self, terms: Terms) -> List<Wish> {
 }
 
 fn WrittenCondition.resolve(self, terms: Terms, path: Str) -> Condition {
+  claim succeeds == @fits(terms)
+  claim if succeeds { @means(terms, result) }
+
   Condition {
     post: resolve_post(terms, @committee, @office, path),
     test: match @state {
@@ -59,6 +110,8 @@ fn resolve_party(terms: Terms, code: Str, path: Str) -> Size {
 
 // The reverse of `resolve`.
 pub fn WrittenList.new(terms: Terms, list: [Wish]) -> WrittenList {
+  claim result.means(terms, list)
+
   WrittenList {
     wishes: list.map(wish => WrittenWish {
       committee: terms.committees[wish.post.committee].code,
@@ -78,5 +131,12 @@ fn write_condition(terms: Terms, condition: Condition) -> WrittenCondition {
       :held_by(party) => :held_by(terms.parties[party].code)
       :not_held_by(party) => :not_held_by(terms.parties[party].code)
     },
+  }
+}
+
+// A list is shown after closing just as it was written.
+pub proof fn reads_back(terms: Terms, written: WrittenList) {
+  claim if written.resolve(terms) returns list and WrittenList(terms, list) returns shown {
+    shown == written
   }
 }

@@ -32,3 +32,15 @@ test "a code that the round doesn't have is refused" {
 test "a list reads back as it was written" {
   expect json.encode(WrittenList(sample_terms([6, 4], 3), parse(written))) == written
 }
+
+test "a long list keeps its order, its repeats and all of its conditions" {
+  list = List.filled_by(500, rank => Wish {
+    post: chair(rank / 2 % 3),
+    only_if: List.filled_by(rank / 2 % 9, at => Condition {
+      post: deputy(2 - at / 3),
+      test: :free,
+    }),
+  })
+
+  expect parse(json.encode(WrittenList(sample_terms([6, 4], 3), list))) == list
+}
