@@ -13,6 +13,13 @@ pub const staff_role = 1
 
 fn party_user_id(round_id: Str, party: Int) -> Text { "party:{round_id}:{party}" }
 
+// A key signs in one party of one round, and can't be taken for another's.
+pub proof fn parties_have_distinct_ids(round_id: Str, party: Size, other_id: Str, other: Size) {
+  claim if party_user_id(round_id, party) == party_user_id(other_id, other) {
+    round_id == other_id and party == other
+  }
+}
+
 // Staff have tokens from a setting, and each party has a key for one round.
 pub fn sign_in(staff: config.Tokens, request: http.SignInRequest) -> auth.SignIn<Text> {
   if auth.verify_token(request.bearer(), staff) is some(proof) {

@@ -120,6 +120,20 @@ test "a party can replace its list until the closing time" {
   })
 }
 
+test "a new list wholly replaces the old one, and a refused one leaves it alone" {
+  with_server(() => {
+    round = sealed_round()
+    (red, path) = (whip(round, "red"), "{round}/parties/red/list")
+    replacement = red_list.replace("gone", "free")
+    expect red.put(path, replacement).status() == 200
+    expect red.put(path, red_list.replace("blue", "pink")).status() == 400
+    power_loss()
+    start([])
+    wait(1h)
+    expect red.get(path).body == replacement
+  })
+}
+
 test "nobody else can seal a party's list" {
   with_server(() => {
     round = open_round()

@@ -50,6 +50,12 @@ pub fn Terms.has_distinct_codes(self) -> Bool {
 }
 
 pub fn Terms.find_party(self, code: Str) -> Size? {
+  claim if result is some(at) {
+    @parties[at].code == code
+  } else {
+    @parties.all(party => party.code != code)
+  }
+
   @parties.find_where(party => party.code == code)
 }
 
