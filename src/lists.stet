@@ -8,6 +8,7 @@ import ./access
 import ./rounds
 import ./sealed_list { SealedList }
 import ./state { database, State }
+import ./terms { Terms }
 import ./written_list { WrittenList }
 
 pub fn add_routes(edit router: http.Router<Text>) {
@@ -79,14 +80,34 @@ fn show(caller: SignedIn<Text>, request: Request, id: Str, code: Str) -> Written
 data Receipts is Json { receipts: List<Receipt> }
 
 fn list_receipts(_: Anyone, request: Request, id: Str) -> Receipts {
-  database.read(request, state => {
-    var receipts = List<Receipt>()
-    for at, party in error.found(state.rounds.get(id)).terms.parties {
-      if state.lists.read((id, at), list => receipt(party.code, list)) is some(found) {
-        receipts.push(found)
-      }
-    }
+  database.read(request, state => receipts_of(state, id))
+}
 
-    Receipts { receipts }
-  })
+// Returns none if the party has sealed no list.
+spec fn receipt_owed(state: State, id: Str, terms: Terms, party: Int) -> Receipt? {
+  code = try terms.parties.get(party)?.code
+  list = try state.lists.row((id, party))
+  Receipt { party: code, sealed_at: list.sealed_at, revision: list.revision }
+}
+
+fn receipts_of(state: State, id: Str) -> Receipts {
+  claim succeeds == state.rounds.has(id)
+
+  // Each stored list has a receipt, with its party, its time and its revision.
+  claim if succeeds and state.rounds.row(id)?.terms is some(terms) {
+    result.receipts == range_list(0, terms.parties.size)
+      .filter_map(party => receipt_owed(state, id, terms, party))
+  }
+
+  terms = error.found(state.rounds.get(id)).terms
+  var receipts = List<Receipt>()
+  for at, party in terms.parties {
+    invariant receipts == range_list(0, at).filter_map(done => receipt_owed(state, id, terms, done))
+
+    if state.lists.read((id, at), list => receipt(party.code, list)) is some(found) {
+      receipts.push(found)
+    }
+  }
+
+  Receipts { receipts }
 }

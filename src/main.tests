@@ -1,4 +1,5 @@
 import tasks
+import time
 import server/access_test { Customer }
 import server/request_search
 import server/scenarios { anonymous, kill, move_clock, power_loss, set_disk_fault, start, wait }
@@ -131,6 +132,26 @@ test "a new list wholly replaces the old one, and a refused one leaves it alone"
     start([])
     wait(1h)
     expect red.get(path).body == replacement
+  })
+}
+
+test "a public receipt shows when a list was last sealed, even by someone else with the party's key" {
+  with_server(() => {
+    round = open_round()
+    path = "{round}/parties/green/list"
+    red_receipt = whip(round, "red").put("{round}/parties/red/list", red_list)
+    _ = whip(round, "green").put(path, list_of(["health chair"]))
+    wait(20m)
+
+    sent_at = Clock.now()
+    receipt = whip(round, "green").put(path, list_of([]))
+    expect time.parse(receipt.text_at("sealed_at")) is some(sealed_at)
+      and sent_at.ms() <= sealed_at.ms() <= Clock.now().ms()
+    expect receipt.text_at("party") == "green" and receipt.int_at("revision") == 2
+
+    wait(each(1m, 1h))
+    expect anonymous().get("{round}/receipts").json_at("receipts")
+      == "[{red_receipt.body},{receipt.body}]"
   })
 }
 

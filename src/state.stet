@@ -143,5 +143,13 @@ pub State is saved_state.Stored {
 
     kept_in_time = tx.keeps_rule("a list changes only while its round is open", in_time)
     proved require kept_in_time
+
+    is_stamped = lists.all_changes(before.lists, (_, old_list, new_list) => {
+      list = new_list else return false
+      list.sealed_at == tx.now and i128(list.revision) == i128(old_list?.revision else 0) + 1
+    })
+
+    kept_stamped = tx.keeps_rule("each change to a list shows on its receipt", is_stamped)
+    proved require kept_stamped
   }
 }

@@ -9,15 +9,20 @@ fn round_at(stage: Stage) -> Round {
   Round { title: "Spring", closes_at: closing_time, terms: sample_terms([6, 4], 2), stage }
 }
 
-// Whether the rules let `user_id` make this edit, to a State whose round "r" is at this stage.
-fn is_allowed(stage: Stage, user_id: Str, now: Moment, make_edit: fn(edit State)) -> Bool {
+// Whether the rules let `user_id` make this edit.
+fn allows(before: State, user_id: Str, now: Moment, make_edit: fn(edit State)) -> Bool {
   role = if user_id == "clerk" { access.staff_role } else { 0 }
-  var before = State {}
-  before.rounds.put("r", round_at(stage))
   var after = copy before, tx = saved_state.fake_tx(user_id, now, role)
   make_edit(edit after)
   saved_state.run_rules(before, after, edit tx)
   tx.broken_rule is none
+}
+
+// The same, for a State whose round "r" is at this stage.
+fn is_allowed(stage: Stage, user_id: Str, now: Moment, make_edit: fn(edit State)) -> Bool {
+  var before = State {}
+  before.rounds.put("r", round_at(stage))
+  allows(before, user_id, now, make_edit)
 }
 
 fn may_move(from: Stage, to: Stage, now: Moment) -> Bool {
@@ -82,6 +87,21 @@ test "only its party changes a list" {
 test "a list changes only while its round is open" {
   expect not may_seal(:open, "party:r:0", closing_time)
   expect not may_seal(:withdrawn, "party:r:0", in_time)
+}
+
+test "each change to a list shows on its receipt" {
+  var before = State {}
+  before.rounds.put("r", round_at(:open))
+  before.lists.put(("r", 0), SealedList([], Moment.epoch(), 1))
+
+  (sealed_at, revision) = (each(Moment.epoch(), in_time, closing_time), each(0, 2, 3))
+  expect allows(before, "party:r:0", in_time, state => {
+    state.lists.put(("r", 0), SealedList([], sealed_at, revision))
+  }) == (sealed_at == in_time and revision == 2)
+
+  same_revision = SealedList([], in_time, 1)
+  expect not allows(before, "party:r:0", in_time, state => state.lists.put(("r", 0), same_revision))
+  expect not allows(before, "party:r:0", in_time, state => state.lists.remove(("r", 0)))
 }
 
 test "a round closes when its time is up, with the picks from its lists, and for good" {
