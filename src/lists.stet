@@ -71,10 +71,20 @@ fn store_list(edit state: State, tx: Tx, id: Str, code: Str, written: WrittenLis
 }
 
 fn show(caller: SignedIn<Text>, request: Request, id: Str, code: Str) -> WrittenList {
-  database.read(request, state => {
-    terms = error.found(state.rounds.get(id)).terms
-    WrittenList(terms, access.read_list(state, caller, id, error.found(terms.find_party(code))))
-  })
+  database.read(request, state => list_for(state, caller, id, code))
+}
+
+fn list_for(state: State, caller: SignedIn<Text>, id: Str, code: Str) -> WrittenList {
+  // What's shown is the stored list of the party that was asked for.
+  claim if succeeds {
+    state.rounds.row(id) is some(round)
+      and round.terms.find_party(code) is some(party)
+      and state.lists.row((id, party)) is some(list)
+      and result.means(round.terms, list.unseal())
+  }
+
+  terms = error.found(state.rounds.get(id)).terms
+  WrittenList(terms, access.read_list(state, caller, id, error.found(terms.find_party(code))))
 }
 
 data Receipts is Json { receipts: List<Receipt> }

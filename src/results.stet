@@ -5,7 +5,7 @@ import server/verbs { Verbs }
 import ./access
 import ./allocation
 import ./report { Report }
-import ./state { database }
+import ./state { database, State }
 import ./what_if { Effect }
 
 pub fn add_routes(edit router: http.Router<Text>) {
@@ -14,23 +14,48 @@ pub fn add_routes(edit router: http.Router<Text>) {
 }
 
 fn show(_: Anyone, request: Request, id: Str) -> Report {
-  database.read(request, state => {
-    round = error.found(state.rounds.get(id))
-    Report(round.terms, round.picks())
-  })
+  database.read(request, state => report_of(state, id))
+}
+
+fn report_of(state: State, id: Str) -> Report {
+  // A closed round's report is made from its own terms and saved picks, and no other round has one.
+  claim if state.rounds.row(id) is some(round) and round.stage is :closed(picks) {
+    succeeds and result == Report(round.terms, picks)
+  } else {
+    fails
+  }
+
+  round = error.found(state.rounds.get(id))
+  Report(round.terms, round.picks())
 }
 
 data Move is http.Query { from: Text, to: Text }
 
-// This is for staff alone, since it shows wishes that the real sequence never reached.
 fn show_move(caller: Staff<Text>, request: Request, id: Str, move: Move) -> Effect {
-  database.read(request, state => {
-    round = error.found(state.rounds.get(id))
-    from =
-      error.check_field("from", round.terms.find_party(move.from), "isn't a party of this round")
-    to = error.check_field("to", round.terms.find_party(move.to), "isn't a party of this round")
-    moved = what_if.move_member(round.terms, from, to)
-    picks = allocation.allocate(moved, access.read_all_lists(state, caller, id))
-    Effect(moved, round.picks(), picks)
-  })
+  database.read(request, state => effect_of(state, caller, id, move))
+}
+
+// This is for staff alone, since it shows wishes that the real sequence never reached.
+fn effect_of(state: State, caller: Staff<Text>, id: Str, move: Move) -> Effect {
+  // It replays the sealed lists with the move that was asked for, and compares the saved picks.
+  claim if state.rounds.row(id) is some(round)
+      and round.stage is :closed(picks)
+      and round.terms.find_party(move.from) is some(from)
+      and round.terms.find_party(move.to) is some(to)
+      and what_if.move_member(round.terms, from, to) returns moved {
+    succeeds
+      and identical(
+        result,
+        Effect(moved, picks, allocation.allocate(moved, state.unseal_lists(id, round.terms))),
+      )
+  } else {
+    fails
+  }
+
+  round = error.found(state.rounds.get(id))
+  from = error.check_field("from", round.terms.find_party(move.from), "isn't a party of this round")
+  to = error.check_field("to", round.terms.find_party(move.to), "isn't a party of this round")
+  moved = what_if.move_member(round.terms, from, to)
+  picks = allocation.allocate(moved, access.read_all_lists(state, caller, id))
+  Effect(moved, round.picks(), picks)
 }

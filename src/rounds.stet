@@ -4,7 +4,7 @@ import json { Json }
 import server/http { Anyone, Created, Reply, Request, Response, Staff }
 import server/verbs { Verbs }
 import ./access
-import ./state { database, Round }
+import ./state { database, Round, State }
 import ./terms { Name, Terms }
 
 pub fn add_routes(edit router: http.Router<Text>) {
@@ -46,20 +46,31 @@ pub fn check_open(round: Round, now: Moment) {
 data NewRound is Json { title: Name, closes_at: Moment, terms: Terms }
 
 fn open(caller: Staff<Text>, request: Request, new: NewRound) -> Response {
+  database.write(request, caller, (state, tx) => {
+    access.check_staff(tx)
+    id = tx.new_id()
+    Created(store_round(edit state, id, new, tx.now)).respond()
+  })
+}
+
+fn store_round(edit state: State, id: Str, new: NewRound, now: Moment) -> RoundView {
+  // A sound round is always accepted, and is stored as staff sent it.
+  claim succeeds == (new.terms.is_unambiguous() and now < new.closes_at)
+  claim if succeeds {
+    state.rounds.row(id)
+      == Round { title: new.title, closes_at: new.closes_at, terms: new.terms, stage: :open }
+  }
+
   error.check(
     new.terms.has_distinct_codes(),
     "Two parties or two committees have the same code.",
     code: "repeated_code",
   )
 
-  database.write(request, caller, (state, tx) => {
-    access.check_staff(tx)
-    error.check(tx.now < new.closes_at, "The closing time has passed.", code: "closes_in_past")
-    id = tx.new_id()
-    round = Round { title: new.title, closes_at: new.closes_at, terms: new.terms }
-    state.rounds.insert(id, round)
-    Created(view(id, round)).respond()
-  })
+  error.check(now < new.closes_at, "The closing time has passed.", code: "closes_in_past")
+  round = Round { title: new.title, closes_at: new.closes_at, terms: new.terms }
+  state.rounds.insert(id, round)
+  view(id, round)
 }
 
 type PageSize = Int where 1 <= it <= 200
@@ -80,7 +91,18 @@ fn list(_: Anyone, request: Request, paging: Paging) -> Page {
 }
 
 fn show(_: Anyone, request: Request, id: Str) -> RoundView {
-  database.read(request, state => view(id, error.found(state.rounds.get(id))))
+  database.read(request, state => view_of(state, id))
+}
+
+fn view_of(state: State, id: Str) -> RoundView {
+  // The terms and the closing time that are published are the ones that the round is run by.
+  claim if state.rounds.row(id) is some(round) {
+    succeeds and result.terms == round.terms and result.closes_at == round.closes_at
+  } else {
+    fails
+  }
+
+  view(id, error.found(state.rounds.get(id)))
 }
 
 fn withdraw(caller: Staff<Text>, request: Request, id: Str) -> Response {
