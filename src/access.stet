@@ -11,7 +11,7 @@ import ./wishes { Wish }
 const party_role = 0
 pub const staff_role = 1
 
-fn party_user_id(round_id: Str, party: Int) -> Text { "party:{round_id}:{party}" }
+pub fn party_user_id(round_id: Str, party: Int) -> Text { "party:{round_id}:{party}" }
 
 // A key signs in one party of one round, and can't be taken for another's.
 pub proof fn parties_have_distinct_ids(round_id: Str, party: Size, other_id: Str, other: Size) {

@@ -18,7 +18,7 @@ pub fn add_routes(edit router: http.Router<Text>) {
 }
 
 // Receipts are public, so a party can see if someone else has used its key.
-data Receipt is Json { party: Text, sealed_at: Moment, revision: Int }
+pub data Receipt is Json { party: Text, sealed_at: Moment, revision: Int }
 
 fn receipt(code: Str, list: SealedList) -> Receipt {
   Receipt { party: code, sealed_at: list.sealed_at, revision: list.revision }
@@ -36,7 +36,7 @@ fn seal(
   })
 }
 
-fn store_list(edit state: State, tx: Tx, id: Str, code: Str, written: WrittenList) -> Receipt {
+pub fn store_list(edit state: State, tx: Tx, id: Str, code: Str, written: WrittenList) -> Receipt {
   // A party's own list is always accepted, if it's in time and names only what the round has.
   claim succeeds
     == ((old state).rounds.row(id) is some(round)
@@ -74,7 +74,7 @@ fn show(caller: SignedIn<Text>, request: Request, id: Str, code: Str) -> Written
   database.read(request, state => list_for(state, caller, id, code))
 }
 
-fn list_for(state: State, caller: SignedIn<Text>, id: Str, code: Str) -> WrittenList {
+pub fn list_for(state: State, caller: SignedIn<Text>, id: Str, code: Str) -> WrittenList {
   // What's shown is the stored list of the party that was asked for.
   claim if succeeds {
     state.rounds.row(id) is some(round)
@@ -87,7 +87,7 @@ fn list_for(state: State, caller: SignedIn<Text>, id: Str, code: Str) -> Written
   WrittenList(terms, access.read_list(state, caller, id, error.found(terms.find_party(code))))
 }
 
-data Receipts is Json { receipts: List<Receipt> }
+pub data Receipts is Json { receipts: List<Receipt> }
 
 fn list_receipts(_: Anyone, request: Request, id: Str) -> Receipts {
   database.read(request, state => receipts_of(state, id))
@@ -100,7 +100,7 @@ spec fn receipt_owed(state: State, id: Str, terms: Terms, party: Int) -> Receipt
   Receipt { party: code, sealed_at: list.sealed_at, revision: list.revision }
 }
 
-fn receipts_of(state: State, id: Str) -> Receipts {
+pub fn receipts_of(state: State, id: Str) -> Receipts {
   claim succeeds == state.rounds.has(id)
 
   // Each stored list has a receipt, with its party, its time and its revision.

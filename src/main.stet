@@ -11,6 +11,7 @@ import ./access
 import ./closing
 import ./lists
 import ./party_keys
+import ./privacy
 import ./promises
 import ./results
 import ./rounds

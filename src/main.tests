@@ -283,6 +283,25 @@ test "outsiders can't learn a wish that was never granted" {
   })
 }
 
+test "before closing, not even staff can learn what a list says" {
+  set_time_limit(5m)
+  two_worlds.run(with_server, worlds => {
+    round = open_round()
+    red = whip(round, "red").with_header("idempotency-key", "first")
+    path = "{round}/parties/red/list"
+    _ = worlds.secretly_either(
+      owner: red,
+      outsiders: [clerk()],
+      () => red.put(path, red_list),
+      () => red.put(path, list_of([])),
+    )
+
+    // Red has to tell the worlds apart, and can't read its list yet. This is a retry in only one.
+    _ = red.put(path, red_list)
+    worlds.also_get([path, "{round}/what-if?from=red&to=blue"])
+  })
+}
+
 test "staff can see the effect of a member changing parties, which changes nothing" {
   with_server(() => {
     round = sealed_round()

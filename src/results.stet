@@ -17,7 +17,7 @@ fn show(_: Anyone, request: Request, id: Str) -> Report {
   database.read(request, state => report_of(state, id))
 }
 
-fn report_of(state: State, id: Str) -> Report {
+pub fn report_of(state: State, id: Str) -> Report {
   // A closed round's report is made from its own terms and saved picks, and no other round has one.
   claim if state.rounds.row(id) is some(round) and round.stage is :closed(picks) {
     succeeds and result == Report(round.terms, picks)
@@ -29,14 +29,14 @@ fn report_of(state: State, id: Str) -> Report {
   Report(round.terms, round.picks())
 }
 
-data Move is http.Query { from: Text, to: Text }
+pub data Move is http.Query { from: Text, to: Text }
 
 fn show_move(caller: Staff<Text>, request: Request, id: Str, move: Move) -> Effect {
   database.read(request, state => effect_of(state, caller, id, move))
 }
 
 // This is for staff alone, since it shows wishes that the real sequence never reached.
-fn effect_of(state: State, caller: Staff<Text>, id: Str, move: Move) -> Effect {
+pub fn effect_of(state: State, caller: Staff<Text>, id: Str, move: Move) -> Effect {
   // It replays the sealed lists with the move that was asked for, and compares the saved picks.
   claim if state.rounds.row(id) is some(round)
       and round.stage is :closed(picks)

@@ -24,7 +24,13 @@ fn status_of(round: Round) -> Status {
   }
 }
 
-data RoundView is Json { id: Text, title: Text, closes_at: Moment, status: Status, terms: Terms }
+pub data RoundView is Json {
+  id: Text,
+  title: Text,
+  closes_at: Moment,
+  status: Status,
+  terms: Terms,
+}
 
 fn view(id: Str, round: Round) -> RoundView {
   RoundView {
@@ -74,27 +80,29 @@ fn store_round(edit state: State, id: Str, new: NewRound, now: Moment) -> RoundV
 }
 
 type PageSize = Int where 1 <= it <= 200
-data Paging is http.Query { from: Text = "", limit: PageSize = 50 }
+pub data Paging is http.Query { from: Text = "", limit: PageSize = 50 }
 
 data Summary { id: Text, title: Text, closes_at: Moment, status: Status }
-data Page { rounds: List<Summary>, next: Text? }
+pub data Page { rounds: List<Summary>, next: Text? }
 Page is Json { writes_null = true }
 
 fn list(_: Anyone, request: Request, paging: Paging) -> Page {
-  database.read(request, state => {
-    page = state.rounds.all().reversed().page(paging.from, paging.limit, (id, round) => {
-      some(Summary { id, title: round.title, closes_at: round.closes_at, status: status_of(round) })
-    })
+  database.read(request, state => page_of(state, paging))
+}
 
-    Page { rounds: page.items, next: page.next }
+pub fn page_of(state: State, paging: Paging) -> Page {
+  page = state.rounds.all().reversed().page(paging.from, paging.limit, (id, round) => {
+    some(Summary { id, title: round.title, closes_at: round.closes_at, status: status_of(round) })
   })
+
+  Page { rounds: page.items, next: page.next }
 }
 
 fn show(_: Anyone, request: Request, id: Str) -> RoundView {
   database.read(request, state => view_of(state, id))
 }
 
-fn view_of(state: State, id: Str) -> RoundView {
+pub fn view_of(state: State, id: Str) -> RoundView {
   // The terms and the closing time that are published are the ones that the round is run by.
   claim if state.rounds.row(id) is some(round) {
     succeeds and result.terms == round.terms and result.closes_at == round.closes_at
