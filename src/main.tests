@@ -302,6 +302,18 @@ test "before closing, not even staff can learn what a list says" {
   })
 }
 
+test "staff who issue themselves a party's key can't test a guess by retrying the party's request" {
+  with_server(() => {
+    round = open_round()
+    path = "{round}/parties/red/list"
+    _ = whip(round, "red").with_header("idempotency-key", "first").put(path, red_list)
+
+    impostor = whip(round, "red").with_header("idempotency-key", "first")
+    guessed = impostor.put(path, each(copy red_list, list_of([])))
+    expect guessed.status() == 200 and guessed.int_at("revision") == 2
+  })
+}
+
 test "staff can see the effect of a member changing parties, which changes nothing" {
   with_server(() => {
     round = sealed_round()
