@@ -2,7 +2,9 @@ import tasks
 import time
 import server/access_test { Customer }
 import server/request_search
-import server/scenarios { anonymous, kill, move_clock, power_loss, set_disk_fault, start, wait }
+import server/scenarios {
+  anonymous, kill, move_clock, power_loss, served_routes, set_disk_fault, start, wait,
+}
 import server/two_worlds
 import ./scenes {
   clerk, list_of, open_round, red_list, sample_round, sample_turns, sealed_round, server_settings,
@@ -100,6 +102,69 @@ test "a party's key opens no staff route, and ends when another is issued" {
     _ = whip(round, "red")
     expect red.post("/rounds", "").status() == 401
     expect clerk().post("{round}/parties/pink/key", "").status() == 404
+  })
+}
+
+test "a list that's on its way when its key is replaced isn't sealed" {
+  with_server(() => {
+    round = open_round()
+
+    // `check_caller` refuses the quicker one. The library drops the slower before its handler runs.
+    (delay, status) = each((200ms, 401), (10s, 503))
+    slow_red = whip(round, "red").with_slow_body(delay)
+    (sealing, _) = tasks.all(
+      () => slow_red.put("{round}/parties/red/list", red_list),
+      () => {
+        wait(delay / 2)
+        whip(round, "red")
+      },
+    )
+
+    expect sealing.status() == status
+    expect anonymous().get("{round}/receipts").int_at("receipts.size") == 0
+  })
+}
+
+// What each route answers about Red in a closed round, to a stranger, Red of another round, Blue,
+// Red and staff. A new route fails the test until it's listed, and needs a proof in privacy.stet.
+const statuses_by_route: List<(Text, Text)> = [
+  ("GET /healthz", "200 200 200 200 200"),
+  ("GET /rounds", "200 200 200 200 200"),
+  ("GET /rounds/:id", "200 200 200 200 200"),
+  ("GET /rounds/:id/receipts", "200 200 200 200 200"),
+  ("GET /rounds/:id/result", "200 200 200 200 200"),
+  ("GET /rounds/:id/what-if", "401 403 403 403 200"),
+  ("GET /rounds/:id/parties/:code/list", "401 403 403 200 200"),
+  ("PUT /rounds/:id/parties/:code/list", "401 403 403 409 403"),
+  ("POST /rounds", "401 403 403 403 400"),
+  ("POST /rounds/:id/withdraw", "401 403 403 403 409"),
+  ("POST /rounds/:id/parties/:code/key", "401 403 403 403 201"),
+]
+
+test "every route lets in just those who may use it" {
+  with_server(() => {
+    expect served_routes().map(((method, path)) => "{method} {path}").sorted()
+      == statuses_by_route.map(((route, _)) => route).sorted()
+
+    round = sealed_round()
+    callers = [
+      anonymous(),
+      whip(open_round(), "red"),
+      whip(round, "blue"),
+      whip(round, "red"),
+      clerk(),
+    ]
+    wait(1h)
+    for (route, statuses) in statuses_by_route {
+      (method, some(pattern)) = route.cut(' ') else panic("a route has a path")
+      path = pattern
+        .replace("/rounds/:id", round)
+        .replace(":code", "red")
+        .replace("what-if", "what-if?from=red&to=blue")
+      body = if method == "PUT" { list_of([]) } else { "" }
+      answers = callers.map(caller => "{caller.call(method, path, body).status()}")
+      expect (route, answers.join(" ")) == (route, statuses)
+    }
   })
 }
 
@@ -216,6 +281,24 @@ test "the sequence is published at closing, with its passes, ties and vacancies"
     expect published.json_at("committees.2")
       == `{"committee":"audit","chair":"green","deputy":null}`
     expect published.json_at("parties.1") == `{"party":"blue","seats":4,"posts":2}`
+  })
+}
+
+test "the result follows the round's own tie rule, and shows the whole table" {
+  with_server(() => {
+    round = sealed_round(sample_round.replace("more_seats", "fewer_seats"))
+    wait(1h)
+    published = anonymous().get("{round}/result")
+    expect published.json_at("turns.2")
+      == `{"turn":3,"party":"green","seats":3,"divisor":1,"committee":"audit","office":"chair",`
+        + `"passed":[],"won_tie_against":["red"]}`
+    expect published.json_at("committees")
+      == `[{"committee":"finance","chair":"blue","deputy":"red"},`
+        + `{"committee":"health","chair":"red","deputy":"blue"},`
+        + `{"committee":"audit","chair":"green","deputy":null}]`
+    expect published.json_at("parties")
+      == `[{"party":"red","seats":6,"posts":2},{"party":"blue","seats":4,"posts":2},`
+        + `{"party":"green","seats":3,"posts":1}]`
   })
 }
 

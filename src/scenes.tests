@@ -22,9 +22,9 @@ pub fn wait_until_closing_in(left: Duration) {
   wait(closes_at - left - Clock.now())
 }
 
-// Opens the sample round, and returns its path.
-pub fn open_round() -> Text {
-  "/rounds/{clerk().post("/rounds", sample_round).text_at("id")}"
+// Opens a round, and returns its path.
+pub fn open_round(new_round: Str = sample_round) -> Text {
+  "/rounds/{clerk().post("/rounds", new_round).text_at("id")}"
 }
 
 // Issues the party a new key, and returns a client that uses it.
@@ -45,9 +45,9 @@ pub const red_list = `{"wishes":[{"committee":"audit","office":"chair","only_if"
   + `{"committee":"finance","office":"deputy","only_if":[`
   + `{"committee":"finance","office":"chair","state":{"held_by":"blue"}}]}]}`
 
-// Opens the sample round, seals a list for each party, and returns the round's path.
-pub fn sealed_round() -> Text {
-  round = open_round()
+// Opens a round, seals a list for each of the sample's parties, and returns the round's path.
+pub fn sealed_round(new_round: Str = sample_round) -> Text {
+  round = open_round(new_round)
   for (code, list) in [
     ("red", copy red_list),
     ("blue", list_of(["finance chair", "finance deputy", "health deputy"])),
