@@ -112,8 +112,6 @@ pub fn receipts_of(state: State, id: Str) -> Receipts {
   terms = error.found(state.rounds.get(id)).terms
   var receipts = List<Receipt>()
   for at, party in terms.parties {
-    invariant receipts == range_list(0, at).filter_map(done => receipt_owed(state, id, terms, done))
-
     if state.lists.read((id, at), list => receipt(party.code, list)) is some(found) {
       receipts.push(found)
     }

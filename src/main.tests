@@ -74,7 +74,7 @@ test "staff can withdraw a round, but only before its closing time" {
   })
 }
 
-test "once its time is up, a round takes no withdrawal and no list, even before its picks are saved" {
+test "an overdue round takes no withdrawal and no list, even before its picks are saved" {
   with_server(() => {
     round = sealed_round()
     red = whip(round, "red")
@@ -200,7 +200,7 @@ test "a new list wholly replaces the old one, and a refused one leaves it alone"
   })
 }
 
-test "a public receipt shows when a list was last sealed, even by someone else with the party's key" {
+test "a public receipt shows when a list was last sealed, whoever used the party's key" {
   with_server(() => {
     round = open_round()
     path = "{round}/parties/green/list"

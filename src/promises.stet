@@ -87,6 +87,7 @@ spec fn has_post_in(picks: [Pick], party: Int, committee: Int) -> Bool {
   picks.any(pick => pick.party == party and pick.post.committee == committee)
 }
 
+// If no party picks twice from one committee, counting its picks is counting its committees.
 proof fn a_committee_for_each_pick(picks: [Pick], party: Int, committees: Int) {
   require every pick in picks { pick.post.committee < committees }
   require every at, pick in picks {
@@ -103,6 +104,7 @@ proof fn a_committee_for_each_pick(picks: [Pick], party: Int, committees: Int) {
   }
 }
 
+// The last pick adds one committee to its own party's count, and none to any other's.
 proof fn one_more_pick(picks: [Pick], party: Int, end: Int) {
   require picks.size > 0
 
