@@ -12,6 +12,9 @@
 4. A post reserved for the opposition never goes to a governing party.
 5. Nobody reads a wish list before closing. Only its own party seals or replaces it, and only before the closing time.
 6. What has been published never changes: neither the terms and the tie rule, nor the sequence. Asking about a member changing parties changes nothing.
+7. Only staff open or withdraw a round, and only before its closing time. Only staff issue keys.
+8. A list is stored as its party wrote it, and each sealing shows on its public receipt, with the true time and the next revision.
+9. The published turns, passes, ties, table and totals, and a what-if's changes, are a true and complete account of the picks.
 
 ## Other rules
 - A round's terms and closing time can't be amended. To correct them, staff withdraw the round and open another. A withdrawn round stays on show, and its lists are never opened.
@@ -19,6 +22,7 @@
 - A party that sealed no list, or has no seats, gets no posts.
 - A wish that can never be granted, such as a governing party's for a reserved post, is accepted and skipped.
 - A post has "gone" whoever holds it, even the party that made the wish.
+- A turn's `won_tie_against` names each party with the same quotient that the tie rule put behind, even one that would have passed.
 - No pick is held back for a later one's sake. If the only opposition party takes a deputy's post, a reserved chair of that committee stays vacant.
 - A what-if keeps every list as it was sealed, and every party on its side of the house.
 - Staff issue the keys, so they could seal a list in a party's name. The public receipt's time and revision would show it.

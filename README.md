@@ -68,16 +68,38 @@ Red gets finance, and Blue gets health and then audit, which Red may not have. H
 
 ## What's proved, and what isn't
 
-Proved, for every input:
+The picking, for all terms and lists (src/allocation.stet):
 - Each turn goes to the party with the highest exact quotient, of those with seats and a wish that can be granted, and the tie rule settles every tie.
 - That party gets the first such wish on its list. The picking ends, and only when no party can pick.
 - No post is given twice, no party has both posts of a committee, and no governing party has a reserved post.
-- A round is saved as closed only once its time is up, with just those picks. Its terms and its picks never change.
-- A stored list changes only before the closing time of an open round. Its wishes are unsealed only to close the round, or after it has closed.
-- The terms that a what-if makes differ by one moved seat, and nothing else.
 
-The proofs trust the toolchain's store. That only staff issue keys is checked on every change.
+The saved data, for every route and job (`State.rules`, which also checks each change as it's made):
+- Only staff open a round, withdraw one or issue a key. A round starts out open, with distinct codes, and is opened or withdrawn only before its closing time.
+- A round is saved as closed only once its time is up, with just the picks from its lists. Its terms never change, and a closing or a withdrawal is final.
+- A list is changed only by its party, before the closing time of an open round. Each change records its time and adds one to the revision, and no list is removed.
 
-Only tested: signing in and who may use each route and list, turning a list's codes into posts, the JSON that's published (with its passes, ties, totals and what-if changes), and that a round does close on time and survives crashes, disk faults and races. The sequence is also compared with a separate model, and test/largest_round.stet runs the built server at its limits.
+What's taken in (`store_round` and `store_list`):
+- A round with distinct codes and a closing time to come is accepted, and stored as it was sent.
+- A party's list is accepted if it's in time and names only the round's committees and parties. The stored wishes are the ones that it wrote, in its order and with all of their conditions, and are the ones shown after closing.
+
+What's shown:
+- A round's terms and closing time, and the receipts, are the stored ones.
+- Each turn shows its pick and its quotient, and names just the parties that were ahead and those that lost a tie under the round's rule. No party is said to have passed while it could pick.
+- The `committees` table and the parties' totals agree with the picks and with each other. The table never shows one party in both posts of a committee, or a governing party in a reserved post (src/promises.stet).
+- A what-if replays the sealed lists with just the one seat moved. Its `changes` has each chair and deputy's post that would change hands, and no other.
+
+What's kept secret (src/privacy.stet and src/main.stet):
+- Given the saved picks and the receipts, no reply or refusal to a GET, or to sealing a list, depends on a stored list's wishes. The exception is a reply to staff or the list's own party, once its round has closed.
+- Wishes are unsealed only to close their round, or after it has closed.
+
+**Where the proofs stop.** They trust the toolchain's store and the machine's clock, and say nothing of a call that panics. Those about what's taken in, shown and kept secret cover the function that each handler calls, from the parsed request to the reply's record. The secrecy proof leaves out timing, the log, retries under an `idempotency-key`, and the replies to staff's three writes.
+
+**Only tested:**
+- Signing in, which party a key is issued for, ending a replaced key, and who may use each route.
+- That handlers pass on the right caller and inputs, reading and writing JSON, a round's `status`, and the list of rounds.
+- That a valid withdrawal, key request or read of a list succeeds, and that a round does close on time and survives crashes, disk faults and races.
+- That staff's writes give no list away, and that a retry under a new key can't test a guess at one.
+
+The sequence is also compared with a separate model, and test/largest_round.stet runs the built server at its limits.
 
 Sealing isn't encryption. Whoever can read the data folder can read the lists.
