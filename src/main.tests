@@ -397,6 +397,18 @@ test "staff who issue themselves a party's key can't test a guess by retrying th
   })
 }
 
+test "staff who kept the key that they issued can't test a guess by retrying the party's request" {
+  with_server(() => {
+    round = open_round()
+    path = "{round}/parties/red/list"
+    key_holder = whip(round, "red").with_header("idempotency-key", "first")
+    _ = key_holder.put(path, red_list)
+
+    guessed = key_holder.put(path, each(copy red_list, list_of([])))
+    expect guessed.status() == 200 and guessed.int_at("revision") == 2
+  })
+}
+
 test "staff can see the effect of a member changing parties, which changes nothing" {
   with_server(() => {
     round = sealed_round()
