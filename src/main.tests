@@ -409,6 +409,48 @@ test "staff who kept the key that they issued can't test a guess by retrying the
   })
 }
 
+// A try at sealing Red's list, by anyone who has its key.
+data Sealing { with_new_key: Bool, idempotency_key: RetryKey?, list: SentList }
+type Sealings = List<Sealing> where it.size <= 12
+type RetryKey = first | second
+type SentList = conditional | empty | invalid
+
+fn SentList.body(self) -> Text {
+  match self {
+    :conditional => red_list
+    :empty => list_of([])
+    :invalid => list_of(["sport chair"])
+  }
+}
+
+test "whatever came before, a valid list is sealed in public and an invalid one is refused" (
+  sealings: Sealings,
+) {
+  set_time_limit(120s)
+  with_server(() => {
+    round = open_round()
+    path = "{round}/parties/red/list"
+    var red = whip(round, "red"), accepted = List<Text>()
+    for sealing in sealings {
+      if sealing.with_new_key { red = whip(round, "red") }
+      sender =
+        sealing.idempotency_key.map(key => red.with_header("idempotency-key", key.name)) else red
+      reply = sender.put(path, sealing.list.body())
+      if sealing.list is :invalid {
+        expect reply.status() == 400
+        continue
+      }
+
+      accepted.push(sealing.list.body())
+      expect reply.status() == 200 and reply.int_at("revision") == accepted.size
+      expect anonymous().get("{round}/receipts").json_at("receipts") == "[{reply.body}]"
+    }
+
+    wait(1h)
+    if accepted.last() is some(latest) { expect red.get(path).body == latest }
+  })
+}
+
 test "staff can see the effect of a member changing parties, which changes nothing" {
   with_server(() => {
     round = sealed_round()
