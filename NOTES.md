@@ -26,4 +26,4 @@
 - No pick is held back for a later one's sake. If the only opposition party takes a deputy's post, a reserved chair of that committee stays vacant.
 - A what-if keeps every list as it was sealed, and every party on its side of the house.
 - Staff issue the keys, so they could seal a list in a party's name. The public receipt's time and revision would show it.
-- A request that repeats an `idempotency-key` is a retry only under the same party key. Under a new key it seals the list again, so that nobody can test a guess at a list unseen.
+- The list that's saved last counts, even if it's a delayed copy of an older request. The receipt's time and revision show it.

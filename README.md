@@ -63,6 +63,7 @@ Red gets finance, and Blue gets health and then audit, which Red may not have. H
 - The **tie rule** is `more_seats`, `fewer_seats` or `listed_order`. Any tie that's left goes to the party listed first, so to settle ties by votes or by lot, list the parties in that order.
 - A wish counts only while all of its **conditions** hold. A condition's `state` is `"gone"`, `"free"`, `{"held_by": "red"}` or `{"not_held_by": "red"}`.
 - A party with no wish that can be granted **passes**, and is asked again at the next turn. Each published turn names who passed and who lost a tie. When all pass, the remaining posts are **vacant** (`null`), so a party should list every post that it would accept.
+- Sealing ignores an `idempotency-key`, so that nobody can test a guess at a list unseen. A **retry** seals the list again, as the next revision. If a reply is lost at the closing time, the receipts say whether the list got in.
 - An **error** is `{"error": code, "message": text}`, with a `field` if one input is at fault.
 - A round has at most 50 parties of 1,000,000 seats, and 100 committees. A list has at most 500 wishes of 8 conditions, and a request at most 1 MiB.
 
@@ -92,13 +93,13 @@ What's kept secret (src/privacy.stet and src/main.stet):
 - Given the saved picks and the receipts, no reply or refusal to a GET, or to sealing a list, depends on a stored list's wishes. The exception is a reply to staff or the list's own party, once its round has closed.
 - Wishes are unsealed only to close their round, or after it has closed.
 
-**Where the proofs stop.** They trust the toolchain's store and the machine's clock, and say nothing of a call that panics. Those about what's taken in, shown and kept secret cover the function that each handler calls, from the parsed request to the reply's record. The secrecy proof leaves out timing, the log, retries under an `idempotency-key`, and the replies to staff's three writes.
+**Where the proofs stop.** They trust the toolchain's store and the machine's clock, and say nothing of a call that panics. Those about what's taken in, shown and kept secret cover the function that each handler calls, from the parsed request to the reply's record. The secrecy proof leaves out timing, the log, and the replies to staff's three writes.
 
 **Only tested:**
 - Signing in, which party a key is issued for, ending a replaced key, and who may use each route.
 - That handlers pass on the right caller and inputs, reading and writing JSON, a round's `status`, and the list of rounds.
 - That a valid withdrawal, key request or read of a list succeeds, and that a round does close on time and survives crashes, disk faults and races.
-- That staff's writes give no list away, and that a retry under a new key can't test a guess at one.
+- That staff's writes give no list away, and that sealing ignores an `idempotency-key`.
 
 The sequence is also compared with a separate model, and test/largest_round.stet runs the built server at its limits.
 

@@ -2,6 +2,7 @@
 import error
 import json { Json }
 import server/http { Anyone, Request, Response, SignedIn }
+import server/rules
 import server/saved_state { Tx }
 import server/verbs { Verbs }
 import ./access
@@ -31,7 +32,9 @@ fn seal(
   code: Str,
   written: WrittenList,
 ) -> Response {
-  database.write(request, caller, (state, tx) => {
+  // Staff have seen the party's key. If a repeat were recognized, they could test guesses at its
+  // list without changing the receipt.
+  database.write(request, rules.caller(caller).ignore_idempotency_key(), (state, tx) => {
     http.json_of(200, store_list(edit state, tx, id, code, written))
   })
 }
