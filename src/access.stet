@@ -11,32 +11,13 @@ import ./wishes { Wish }
 const party_role = 0
 pub const staff_role = 1
 
-fn party_name(round_id: Str, party: Int) -> Text { "party:{round_id}:{party}" }
+pub fn party_user_id(round_id: Str, party: Int) -> Text { "party:{round_id}:{party}" }
 
-// Each key is a user of its own, because the store recognizes a retry by its user. Otherwise, staff
-// could issue themselves a key and test guesses at a list, since a right one would count as a
-// retry.
-fn key_user_id(round_id: Str, party: Int, key_hash: Str) -> Text {
-  "{party_name(round_id, party)}/{key_hash}"
-}
-
-pub fn is_party(user_id: Str, round_id: Str, party: Int) -> Bool {
-  (name, _) = user_id.cut_last('/')
-  name == party_name(round_id, party)
-}
-
-// A key stands for its own party in its own round, and for no other.
-pub proof fn key_is_for_one_party(
-  round_id: Str,
-  party: Size,
-  key_hash: Str,
-  other_id: Str,
-  other: Size,
-) {
-  require not key_hash.has('/')
-
-  claim is_party(key_user_id(round_id, party, key_hash), other_id, other)
-    == (round_id == other_id and party == other)
+// A key signs in one party of one round, and can't be taken for another's.
+pub proof fn parties_have_distinct_ids(round_id: Str, party: Size, other_id: Str, other: Size) {
+  claim if party_user_id(round_id, party) == party_user_id(other_id, other) {
+    round_id == other_id and party == other
+  }
 }
 
 // Staff have tokens from a setting, and each party has a key for one round.
@@ -46,9 +27,9 @@ pub fn sign_in(staff: config.Tokens, request: http.SignInRequest) -> auth.SignIn
   }
 
   auth.by_hash(request.bearer(), hash => {
-    ((round_id, party), key) =
+    ((round_id, party), _) =
       database.state().keys.find(it => it.hash, codec.hex(hash)) else return :unknown
-    :found(key_user_id(round_id, party, key.hash), party_role)
+    :found(party_user_id(round_id, party), party_role)
   })
 }
 
@@ -60,17 +41,17 @@ pub fn check_staff(tx: Tx) {
 }
 
 pub fn may_seal(tx: Tx, round_id: Str, party: Int) -> Bool {
-  tx.role == party_role and is_party(tx.user_id, round_id, party)
+  tx.role == party_role and tx.user_id == party_user_id(round_id, party)
 }
 
 // Before closing, not even its own party can read a list, since staff can issue themselves its key.
 pub fn read_list(state: State, caller: SignedIn<Text>, round_id: Str, party: Int) -> List<Wish> {
   claim if succeeds { state.rounds.row(round_id)?.stage is some(:closed(_)) }
   claim if succeeds {
-    caller.role == staff_role or is_party(caller.id, round_id, party)
+    caller.role == staff_role or caller.id == party_user_id(round_id, party)
   }
 
-  if caller.role != staff_role and not is_party(caller.id, round_id, party) {
+  if caller.role != staff_role and caller.id != party_user_id(round_id, party) {
     fail error.forbidden("Only its party and staff may read a list.", code: "not_your_list")
   }
 

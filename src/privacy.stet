@@ -78,7 +78,7 @@ pub fn list_hides(
 ) -> ProofOnly<Bool> {
   claim result
 
-  is_own = access.is_party(caller.id, secret.round_id, secret.party)
+  is_own = caller.id == access.party_user_id(secret.round_id, secret.party)
   if secret.has_closed(state) and (is_own or caller.role == access.staff_role) {
     return proof_only(true)
   }
