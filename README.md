@@ -77,7 +77,8 @@ The picking, for all terms and lists (src/allocation.stet):
 The saved data, for every route and job (`State.rules`, which also checks each change as it's made):
 - Only staff open a round, withdraw one or issue a key. A round starts out open, with distinct codes, and is opened or withdrawn only before its closing time.
 - A round is saved as closed only once its time is up, with just the picks from its lists. Its terms never change, and a closing or a withdrawal is final.
-- A list is changed only by its party, before the closing time of an open round. Each change records its time and adds one to the revision, and no list is removed.
+- A caller who is signed in as a party can't act as staff, for a rival or in another round, and a staff token seals no list.
+- A list is changed only by a caller who is signed in as its party, before the closing time of an open round. Each change records its time and adds one to the revision, and no list is removed.
 
 What's taken in (`store_round` and `store_list`):
 - A round with distinct codes and a closing time to come is accepted, and stored as it was sent.

@@ -44,6 +44,29 @@ pub fn may_seal(tx: Tx, round_id: Str, party: Int) -> Bool {
   tx.role == party_role and tx.user_id == party_user_id(round_id, party)
 }
 
+// `State.rules` asks the same two functions as the routes do, so it can't catch a slip in either.
+pub proof fn each_caller_keeps_to_its_role(
+  tx: Tx,
+  own_round: Str,
+  own_party: Size,
+  round_id: Str,
+  party: Size,
+) {
+  // A party can't act as staff, or for a rival, or in another round.
+  claim if tx.role == party_role and tx.user_id == party_user_id(own_round, own_party) {
+    not is_by_staff(tx)
+      and may_seal(tx, round_id, party) == (round_id == own_round and party == own_party)
+  }
+
+  // A staff token seals no list, whatever name it has.
+  claim if tx.role == staff_role { is_by_staff(tx) and not may_seal(tx, round_id, party) }
+
+  // A job or a public route, which has no caller, can do neither.
+  claim if tx.role == 0 and tx.user_id == "" {
+    not is_by_staff(tx) and not may_seal(tx, round_id, party)
+  }
+}
+
 // Before closing, not even its own party can read a list, since staff can issue themselves its key.
 pub fn read_list(state: State, caller: SignedIn<Text>, round_id: Str, party: Int) -> List<Wish> {
   claim if succeeds { state.rounds.row(round_id)?.stage is some(:closed(_)) }
