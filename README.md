@@ -90,11 +90,12 @@ What's shown:
 - The `committees` table and the parties' totals agree with the picks and with each other. The table never shows one party in both posts of a committee, or a governing party in a reserved post (src/promises.stet).
 - A what-if replays the sealed lists with just the one seat moved. Its `changes` has each chair and deputy's post that would change hands, and no other.
 
-What's kept secret (src/privacy.stet and src/main.stet):
+What's kept secret (src/privacy.stet, src/main.stet and package.stet):
 - Given the saved picks and the receipts, no reply or refusal to a GET, or to sealing a list, depends on a stored list's wishes. The exception is a reply to staff or the list's own party, once its round has closed.
-- Wishes are unsealed only to close their round, or after it has closed.
+- Wishes are unsealed only by the closing job, the rule that checks it, and two readers that answer only once the round has closed.
+- None of the service's own code can write to the log, except by a panic's message.
 
-**Where the proofs stop.** They trust the toolchain's store and the machine's clock, and say nothing of a call that panics. Those about what's taken in, shown and kept secret cover the function that each handler calls, from the parsed request to the reply's record. The secrecy proof leaves out timing, the log, and the replies to staff's three writes.
+**Where the proofs stop.** They trust the toolchain's store and the machine's clock, and say nothing of a call that panics. Those about what's taken in, shown and kept secret cover the function that each handler calls, from the parsed request to the reply's record. The secrecy proof leaves out timing, the library's log lines, and the replies to staff's three writes.
 
 **Only tested:**
 - Signing in, which party a key is issued for, ending a replaced key, and who may use each route.

@@ -8,3 +8,5 @@ limits src/main.stet
   may edit ($DATA or data) including $MORE_DATA
   // A change that skipped its proof would leave `State.rules` only checked at run time.
   nobody may use saved_state.Tx.skip_proof
+  // The closing job sees the wishes, and staff read the log. So only the library writes to it.
+  only deps/server, test/ may use Log, Console, Stdout, saved_state.Tx.log_after_commit
