@@ -42,6 +42,13 @@ test "a round with unsound terms is refused" {
   })
 }
 
+test "the refusal of a blank name says what's wrong with it" {
+  with_server(() => {
+    blank = sample_round.replace(each("Spring", "Blue", "Health"), each("", " "))
+    expect clerk().post("/rounds", blank).text_at("message").contains("not blank")
+  })
+}
+
 test "anyone can read the tie rule beforehand, even after a power failure" {
   with_server(() => {
     round = open_round()
