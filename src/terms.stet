@@ -11,7 +11,9 @@ fn is_code(text: Str) -> Bool {
   1 <= text.size <= 40 and text.bytes.all(byte => byte is 'a'..='z' | '0'..='9' | '-')
 }
 
-pub type Name = Text where not it.is_blank() and it.size <= 400, "must be text of at most 400 bytes"
+pub type Name = Text
+  where not it.is_blank() and it.size <= 400, "must be at most 400 bytes, and not blank"
+
 pub type Seats = Int where 0 <= it <= 1_000_000
 
 pub data Party { code: Code, name: Name, seats: Seats, governing: Bool }
