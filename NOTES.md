@@ -1,6 +1,9 @@
 # Notes
 
 ## Open questions
+- **May staff be trusted with the parties' keys?** They issue each key and see it. So just before closing, a clerk could lock a party out and replace its list with an empty one. The public receipt would show a new time and revision, but not who did it, and the party's list would be lost. The alternative is for each party to register a secret of its own, which staff then couldn't replace if it were lost or stolen.
+- **Must a reserved post be filled where it can be?** SPEC.md only keeps it from governing parties, so no pick is held back for a later one's sake. If the only opposition party takes a committee's deputy, its reserved chair stays vacant, even if every party lists every post. The alternative is to skip a wish that would leave a post with no eligible party.
+- **Has finance "gone" if the wishing party holds it?** It has, so a party that lists finance, and then health only if finance has gone, can get both. To mean "gone to a rival", it adds `not_held_by` itself. The alternative is for `gone` to mean that.
 - **What happens to a post that no list asks for?** SPEC.md says that every pick is made from the lists, so it is published as vacant, for staff to settle. Handing it out anyway could give a party health when it wanted health only if finance had gone.
 - **Do the lists become public at closing?** SPEC.md publishes only the sequence, so they don't. After closing, a list can be read by its party and by staff. A what-if gives away parts of the lists, so it is for staff alone.
 - **Which rule settles ties?** SPEC.md names none, so staff choose one for each round, and it is published with the round.
@@ -10,7 +13,7 @@
 2. A party gets the first wish on its list that can be granted at its turn, and never a post that it didn't ask for, or whose conditions don't hold.
 3. No post is given twice, and a committee's chair and deputy never come from the same party.
 4. A post reserved for the opposition never goes to a governing party.
-5. Nobody reads a wish list before closing. Only its own party seals or replaces it, and only before the closing time.
+5. Nobody reads a wish list before closing, or can test a guess at it, even with its party's key. It is sealed or replaced only with that key, and only before the closing time.
 6. What has been published never changes: neither the terms and the tie rule, nor the sequence. Asking about a member changing parties changes nothing.
 7. Only staff open or withdraw a round, and only before its closing time. Only staff issue keys.
 8. A list is stored as its party wrote it, and each sealing shows on its public receipt, with the true time and the next revision.
@@ -18,12 +21,10 @@
 
 ## Other rules
 - A round's terms and closing time can't be amended. To correct them, staff withdraw the round and open another. A withdrawn round stays on show, and its lists are never opened.
-- A list that arrives at the closing time exactly is late.
+- A list's time is the millisecond at which its turn to be saved comes, once all of it has arrived. At the closing time exactly, it is late.
+- A round's `status` is `open` until its picks are saved, which a full disk can delay. It takes no list meanwhile.
 - A party that sealed no list, or has no seats, gets no posts.
 - A wish that can never be granted, such as a governing party's for a reserved post, is accepted and skipped.
-- A post has "gone" whoever holds it, even the party that made the wish.
-- A turn's `won_tie_against` names each party with the same quotient that the tie rule put behind, even one that would have passed.
-- No pick is held back for a later one's sake. If the only opposition party takes a deputy's post, a reserved chair of that committee stays vacant.
+- A turn's `won_tie_against` names each party with the same quotient that the tie rule put behind, even one that would have passed. It and `passed` are in the order of the terms.
 - A what-if keeps every list as it was sealed, and every party on its side of the house.
-- Staff issue the keys, so they could seal a list in a party's name. The public receipt's time and revision would show it.
 - The list that's saved last counts, even if it's a delayed copy of an older request. The receipt's time and revision show it.

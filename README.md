@@ -105,4 +105,4 @@ What's kept secret (src/privacy.stet, src/main.stet and package.stet):
 
 The sequence is also compared with a separate model, and test/largest_round.stet runs the built server at its limits.
 
-Sealing isn't encryption. Whoever can read the data folder can read the lists.
+Sealing isn't encryption. Whoever can read the data folder can read the lists. And a party is whoever has its key, which staff issue. So a party should check that the public receipt is the one that it was last sent.
