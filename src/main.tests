@@ -7,8 +7,9 @@ import server/scenarios {
 }
 import server/two_worlds
 import ./scenes {
-  clerk, list_of, open_round, red_list, sample_round, sample_turns, sealed_round, server_settings,
-  turns_in, wait_until_closing_in, whip,
+  clerk, finance_list, health_list, list_of, open_round, red_list, replacing, sample_round,
+  sample_turns, sealed_round, server_settings, turns_in, two_party_round, wait_until_closing_in,
+  whip,
 }
 
 with scenarios
@@ -245,6 +246,28 @@ test "lists that are sealed at once each get a revision of their own" {
     }))
 
     expect revisions.sorted() == [1, 2, 3]
+  })
+}
+
+test "a late copy of an old list doesn't undo a party's correction" {
+  with_server(() => {
+    round = two_party_round()
+    (red, path) = (whip(round, "red"), "{round}/parties/red/list")
+    first = replacing("0", health_list)
+    expect red.put(path, first).int_at("revision") == 1
+    correction = red.put(path, replacing("1", finance_list))
+    expect correction.int_at("revision") == 2
+
+    wait(1m)
+    late = red.put(path, first)
+    expect late.status() == 409 and late.text_at("error") == "stale_revision"
+    expect anonymous().get("{round}/receipts").json_at("receipts.0") == correction.body
+
+    wait(1h)
+    expect anonymous().get("{round}/result").json_at("committees")
+      == `[{"committee":"finance","chair":"red","deputy":null},`
+        + `{"committee":"health","chair":"blue","deputy":null}]`
+    expect red.get(path).body == finance_list
   })
 }
 

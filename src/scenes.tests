@@ -38,6 +38,11 @@ pub fn list_of(posts: [Str]) -> Text {
   `{"wishes":[` + wishes.join(",") + "]}"
 }
 
+// The same sealing, which now says what revision it replaces. `revision` is JSON.
+pub fn replacing(revision: Str, list: Str) -> Text {
+  `{"replaces":` + revision + "," + list.trim_prefix(`{`)
+}
+
 // Red wants health only if finance has gone, and tries for a chair that's reserved.
 pub const red_list = `{"wishes":[{"committee":"audit","office":"chair","only_if":[]},`
   + `{"committee":"health","office":"chair","only_if":[`
@@ -58,6 +63,24 @@ pub fn sealed_round(new_round: Str = sample_round) -> Text {
 
   round
 }
+
+// Opens a round in which Red picks first, and Blue takes whichever chair Red leaves. Red has sealed
+// nothing yet.
+pub fn two_party_round() -> Text {
+  round = open_round(
+    `{"title":"Spring","closes_at":"2027-03-01T10:00:00Z","terms":{`
+      + `"tie_rule":"more_seats","parties":[`
+      + `{"code":"red","name":"Red","seats":51,"governing":true},`
+      + `{"code":"blue","name":"Blue","seats":50,"governing":false}],"committees":[`
+      + `{"code":"finance","name":"Finance"},{"code":"health","name":"Health"}]}}`
+  )
+  both_chairs = list_of(["finance chair", "health chair"])
+  expect whip(round, "blue").put("{round}/parties/blue/list", both_chairs).status() == 200
+  round
+}
+
+pub const health_list = `{"wishes":[{"committee":"health","office":"chair","only_if":[]}]}`
+pub const finance_list = `{"wishes":[{"committee":"finance","office":"chair","only_if":[]}]}`
 
 // The turns of the report at this path, which is empty or ends in a dot.
 pub fn turns_in(reply: Reply, path: Str = "") -> List<Text> {
