@@ -1,5 +1,6 @@
 // The routes for wish lists.
 import error
+import format
 import json { Json }
 import server/http { Anyone, Request, Response, SignedIn }
 import server/rules
@@ -25,29 +26,36 @@ fn receipt(code: Str, list: SealedList) -> Receipt {
   Receipt { party: code, sealed_at: list.sealed_at, revision: list.revision }
 }
 
-fn seal(
-  caller: SignedIn<Text>,
-  request: Request,
-  id: Str,
-  code: Str,
-  written: WrittenList,
-) -> Response {
+type Revision = Int where it >= 0
+
+// `replaces` is the revision on the party's receipt, or 0 if it has none.
+pub data NewList { written: format.Flat<WrittenList>, replaces: Revision? }
+
+// A null is refused, since a client that lost its revision would otherwise seal with no protection.
+NewList is Json { null_is_none = false }
+
+fn seal(caller: SignedIn<Text>, request: Request, id: Str, code: Str, new: NewList) -> Response {
   // Staff have seen the party's key. If a repeat were recognized, they could test guesses at its
   // list without changing the receipt.
   database.write(request, rules.caller(caller).ignore_idempotency_key(), (state, tx) => {
-    http.json_of(200, store_list(edit state, tx, id, code, written))
+    http.json_of(200, store_list(edit state, tx, id, code, new))
   })
 }
 
-pub fn store_list(edit state: State, tx: Tx, id: Str, code: Str, written: WrittenList) -> Receipt {
-  // A party's own list is always accepted, if it's in time and names only what the round has.
+pub fn store_list(edit state: State, tx: Tx, id: Str, code: Str, new: NewList) -> Receipt {
+  // A party's own list is always accepted, if it's in time, names only what the round has, and
+  // doesn't say that it replaces any revision but the current one.
   claim succeeds
     == ((old state).rounds.row(id) is some(round)
       and round.stage is :open
       and tx.now < round.closes_at
-      and written.fits(round.terms)
+      and new.written.value.fits(round.terms)
       and round.terms.find_party(code) is some(party)
-      and access.may_seal(tx, id, party))
+      and access.may_seal(tx, id, party)
+      and (new.replaces is none
+        or new.replaces == ((old state).lists.row((id, party))?.revision else 0)))
+
+  claim if fails { identical(state, old state) }
 
   // What's stored is what the party wrote, and the receipt is the stored list's.
   claim if succeeds {
@@ -55,7 +63,7 @@ pub fn store_list(edit state: State, tx: Tx, id: Str, code: Str, written: Writte
       and round.terms.find_party(code) is some(party)
       and state.lists.differs_only_at((old state).lists, (id, party))
       and state.lists.row((id, party)) is some(list)
-      and written.means(round.terms, list.unseal())
+      and new.written.value.means(round.terms, list.unseal())
       and result == Receipt { party: code, sealed_at: tx.now, revision: list.revision }
   }
 
@@ -68,9 +76,28 @@ pub fn store_list(edit state: State, tx: Tx, id: Str, code: Str, written: Writte
   rounds.check_open(round, tx.now)
 
   earlier = state.lists.get((id, party))?.revision else 0
-  list = SealedList(written.resolve(round.terms), tx.now, earlier + 1)
+  list = SealedList(new.written.value.resolve(round.terms), tx.now, earlier + 1)
   state.lists.put((id, party), list)
   receipt(code, list)
+}
+
+// Once a list that says what it replaces is sealed, a late copy of it can't undo what the party
+// sent next. Only the prover uses this.
+pub fn late_copy_is_refused(
+  edit state: State,
+  txs: [Tx; 3],
+  id: Str,
+  code: Str,
+  first: NewList,
+  next: NewList,
+) -> Bool {
+  require first.replaces is not none
+  claim result
+
+  _ = store_list(edit state, txs[0], id, code, first) catch _ { return true }
+  _ = store_list(edit state, txs[1], id, code, next) catch _ {}
+  _ = store_list(edit state, txs[2], id, code, first) catch _ { return true }
+  false
 }
 
 fn show(caller: SignedIn<Text>, request: Request, id: Str, code: Str) -> WrittenList {

@@ -26,6 +26,9 @@ claim never uses sealed_list.SealedList.unseal except [
   access.read_all_lists,
 ]
 
+// No route or job can seal a list without the test of which revision it replaces.
+claim never uses sealed_list.SealedList.new except [lists.store_list]
+
 fn add_routes(edit router: http.Router<Text>) {
   rounds.add_routes(edit router)
   party_keys.add_routes(edit router)

@@ -484,6 +484,52 @@ test "whatever came before, a valid list is sealed in public and an invalid one 
   })
 }
 
+// What reaches the server next: a new request of Red's, or a copy of an earlier one. A new one may
+// say that it replaces the current revision, or one that's off by this much.
+type Arrival = fresh(SentList, OffBy?) | copied(u8)
+type OffBy = Int where -2 <= it <= 2
+type Arrivals = List<Arrival> where it.size <= 12
+
+test "however late or often a list arrives, it replaces only the revision that it names" (
+  arrivals: Arrivals,
+) {
+  set_time_limit(120s)
+  with_server(() => {
+    round = open_round()
+    (red, path) = (whip(round, "red"), "{round}/parties/red/list")
+    var sent: List<(SentList, Int?)> = [(:conditional, 0)]
+    var accepted = List<Text>(), receipt = ""
+    for arrival in arrivals {
+      (list, replaces) = match arrival {
+        :fresh(list, off_by) => (list, off_by.map(by => accepted.size + by))
+        :copied(at) => sent[Int(at) % sent.size]
+      }
+
+      sent.push((list, replaces))
+      reply =
+        red.put(path, replaces.map(named => replacing("{named}", list.body())) else list.body())
+      if list is :invalid or (replaces is some(named) and named < 0) {
+        expect reply.status() == 400
+      } else if replaces is none or replaces == accepted.size {
+        accepted.push(list.body())
+        receipt = reply.body
+        expect reply.status() == 200 and reply.int_at("revision") == accepted.size
+      } else {
+        expect reply.status() == 409 and reply.body == stale_refusal(accepted.size)
+      }
+
+      expect anonymous().get("{round}/receipts").json_at("receipts") == "[{receipt}]"
+    }
+
+    wait(1h)
+    if accepted.last() is some(latest) { expect red.get(path).body == latest }
+  })
+}
+
+fn stale_refusal(current: Int) -> Text {
+  `{"error":"stale_revision","message":"The list's current revision is ` + "{current}.\"}"
+}
+
 test "staff can see the effect of a member changing parties, which changes nothing" {
   with_server(() => {
     round = sealed_round()

@@ -4,13 +4,12 @@ import error
 import server/http { SignedIn, Staff }
 import server/saved_state { Tx }
 import ./access
-import ./lists
+import ./lists { NewList }
 import ./results { Move }
 import ./rounds { Paging }
 import ./sealed_list { SealedList }
 import ./state { State }
 import ./wishes { Wish }
-import ./written_list { WrittenList }
 
 // Other wishes that a party might have sealed.
 pub data Secret { round_id: Text, party: Size, wishes: List<Wish> }
@@ -108,7 +107,7 @@ pub fn sealing_hides(
   tx: Tx,
   id: Str,
   code: Str,
-  written: WrittenList,
+  new: NewList,
 ) -> ProofOnly<Bool> {
   claim result
 
@@ -116,6 +115,6 @@ pub fn sealing_hides(
     var draft = copy stored
 
     // allow(lost-edit): only the reply is compared.
-    lists.store_list(edit draft, tx, id, code, written)
+    lists.store_list(edit draft, tx, id, code, new)
   })
 }
