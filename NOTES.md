@@ -18,6 +18,7 @@
 7. Only staff open or withdraw a round, and only before its closing time. Only staff issue keys.
 8. A list is stored as its party wrote it, and each sealing shows on its public receipt, with the true time and the next revision.
 9. The published turns, passes, ties, table and totals, and a what-if's changes, are a true and complete account of the picks.
+10. A list that says which revision it replaces never replaces any other, so it's sealed at most once, however often and however late it arrives.
 
 ## Other rules
 - A round's terms and closing time can't be amended. To correct them, staff withdraw the round and open another. A withdrawn round stays on show, and its lists are never opened.
@@ -27,4 +28,6 @@
 - A wish that can never be granted, such as a governing party's for a reserved post, is accepted and skipped.
 - A turn's `won_tie_against` names each party with the same quotient that the tie rule put behind, even one that would have passed. It and `passed` are in the order of the terms.
 - A what-if keeps every list as it was sealed, and every party on its side of the house.
-- The list that's saved last counts, even if it's a delayed copy of an older request. The receipt's time and revision show it.
+- Every other refusal of a list comes before `stale_revision`, which is the same whether or not the wishes match the sealed ones.
+- A `replaces` that's null, has an exponent or is over 2^63 - 1 gets 400, like one that's negative or isn't a whole number.
+- A party's revision carries on when its key is replaced.

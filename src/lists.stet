@@ -7,6 +7,7 @@ import server/rules
 import server/saved_state { Tx }
 import server/verbs { Verbs }
 import ./access
+import ./refusals
 import ./rounds
 import ./sealed_list { SealedList }
 import ./state { database, State }
@@ -74,9 +75,13 @@ pub fn store_list(edit state: State, tx: Tx, id: Str, code: Str, new: NewList) -
   }
 
   rounds.check_open(round, tx.now)
+  wishes = new.written.value.resolve(round.terms)
 
-  earlier = state.lists.get((id, party))?.revision else 0
-  list = SealedList(new.written.value.resolve(round.terms), tx.now, earlier + 1)
+  // This refusal comes last, and tells only what the public receipt does.
+  current = state.lists.get((id, party))?.revision else 0
+  if new.replaces is some(named) and named != current { fail refusals.stale_revision(current) }
+
+  list = SealedList(wishes, tx.now, current + 1)
   state.lists.put((id, party), list)
   receipt(code, list)
 }

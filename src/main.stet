@@ -13,6 +13,7 @@ import ./lists
 import ./party_keys
 import ./privacy
 import ./promises
+import ./refusals
 import ./results
 import ./rounds
 import ./sealed_list
@@ -58,7 +59,7 @@ fn main() {
         port,
         http_config,
         request => access.sign_in(staff, request),
-        http.coded_errors,
+        refusals.respond,
         add_routes,
         store: database.upkeep(),
       )

@@ -1,0 +1,24 @@
+// A refusal whose message holds a value. An error's own message may be logged, so package.stet
+// allows no value in it. This one's travels beside it, and is filled in only for the reply.
+import error
+import json
+import server/http { Request, Response }
+
+pub fn stale_revision(current: Int) -> error.Error {
+  error.with_sentence(
+    error.conflict(code: "stale_revision"),
+    `The list's current revision is {current}.`,
+    [("current", "{current}")],
+  )
+}
+
+// Makes the reply to any failure. `http.coded_errors` alone would leave that sentence out.
+pub fn respond(request: Request, failure: error.Error) -> Response {
+  code = failure.client_code()
+  if code == "stale_revision" and failure.sentence() is some((sentence, [(_, current)])) {
+    message = sentence.replace(`{current}`, current)
+    return http.json(409, json.object().put("error", code).put("message", message).finish())
+  }
+
+  http.coded_errors(request, failure)
+}
