@@ -271,6 +271,100 @@ test "a late copy of an old list doesn't undo a party's correction" {
   })
 }
 
+test "a party that has sealed nothing has no revision to replace" {
+  with_server(() => {
+    round = two_party_round()
+    before = anonymous().get("{round}/receipts").body
+    refused = whip(round, "red").put("{round}/parties/red/list", replacing("1", finance_list))
+    expect refused.status() == 409 and refused.body == stale_refusal(0)
+    expect anonymous().get("{round}/receipts").body == before
+  })
+}
+
+test "a stale revision gets the same refusal whether or not the wishes match the sealed ones" {
+  with_server(() => {
+    round = two_party_round()
+    (red, path) = (whip(round, "red"), "{round}/parties/red/list")
+    expect red.put(path, health_list).int_at("revision") == 1
+    for guess in [health_list, finance_list] {
+      refused = red.put(path, replacing("0", guess))
+      expect refused.status() == 409 and refused.body == stale_refusal(1)
+    }
+
+    expect red.put(path, finance_list).int_at("revision") == 2
+  })
+}
+
+test "of two lists that replace the same revision at once, just one is sealed, and it counts" {
+  with_server(() => {
+    round = two_party_round()
+    (red, path) = (whip(round, "red"), "{round}/parties/red/list")
+    (health, finance) = simulate(
+      only: [],
+      () => tasks.all(
+        () => red.put(path, replacing("0", health_list)),
+        () => red.put(path, replacing("0", finance_list)),
+      ),
+    )
+
+    (accepted, refused, committee) = if health.status() == 200 {
+      (health, finance, "health")
+    } else {
+      (finance, health, "finance")
+    }
+
+    expect accepted.status() == 200 and accepted.int_at("revision") == 1
+    expect refused.status() == 409 and refused.body == stale_refusal(1)
+    wait(1h)
+    expect turns_in(anonymous().get("{round}/result")).first() == "1 red 51 1 {committee} chair"
+  })
+}
+
+test "a party's revision outlasts a new key and a restart" {
+  with_server(() => {
+    round = two_party_round()
+    path = "{round}/parties/red/list"
+    expect whip(round, "red").put(path, health_list).int_at("revision") == 1
+    red = whip(round, "red")
+    kill()
+    start([])
+    refused = red.put(path, replacing("0", finance_list))
+    expect refused.status() == 409 and refused.body == stale_refusal(1)
+    expect red.put(path, replacing("1", finance_list)).int_at("revision") == 2
+  })
+}
+
+test "a `replaces` that's negative or isn't a whole number is refused" {
+  with_server(() => {
+    round = two_party_round()
+    (red, path) = (whip(round, "red"), "{round}/parties/red/list")
+    before = anonymous().get("{round}/receipts").body
+    for revision in ["-1", "1.5", `"one"`, `"0"`, "null"] {
+      refused = red.put(path, replacing(revision, finance_list))
+      expect refused.status() == 400 and refused.text_at("field") == "replaces"
+    }
+
+    expect anonymous().get("{round}/receipts").body == before
+  })
+}
+
+test "every other refusal comes before a stale revision's" {
+  with_server(() => {
+    round = two_party_round()
+    (red, path) = (whip(round, "red"), "{round}/parties/red/list")
+    expect red.put(path, health_list).int_at("revision") == 1
+
+    stale = replacing("7", finance_list)
+    by_rival = whip(round, "blue").put(path, stale)
+    expect by_rival.status() == 403 and by_rival.text_at("error") == "not_your_list"
+    unknown = red.put(path, stale.replace("finance", "sport"))
+    expect unknown.status() == 400 and unknown.text_at("field") == "wishes[0].committee"
+    wait(1h)
+    late = red.put(path, stale)
+    expect late.status() == 409 and late.text_at("error") == "not_open"
+  })
+}
+
 test "a round closes by itself at its time, unless it was withdrawn" {
   with_server(() => {
     (round, withdrawn) = (open_round(), open_round())
@@ -578,5 +672,20 @@ test "whatever fails, an acknowledged list is kept and a retry is the next revis
     if first_try.end is :status(200) { expect sealed == 1 }
 
     expect red.put(path, red_list).int_at("revision") == sealed + 1
+  })
+}
+
+test "whatever fails, a list that names its revision and is retried is sealed just once" {
+  set_time_limit(120s)
+  with_server(() => {
+    round = open_round()
+    (red, path) = (whip(round, "red"), "{round}/parties/red/list")
+    request = replacing("0", red_list)
+    first_try = simulate(() => red.put(path, request))
+    was_sealed = anonymous().get("{round}/receipts").int_at("receipts.size") == 1
+    if first_try.end is :status(200) { expect was_sealed }
+
+    expect red.put(path, request).status() == if was_sealed { 409 } else { 200 }
+    expect anonymous().get("{round}/receipts").int_at("receipts.0.revision") == 1
   })
 }

@@ -78,7 +78,8 @@ fn main() {
 
   for party in 0..parties {
     issued = staff.post("/rounds/{id}/parties/{code(party)}/key", :empty)
-    sealing = web.Request { method: "PUT", body: :bytes("application/json", list_of(party)) }
+    list = `{"replaces":0,` + list_of(party).trim_prefix(`{`)
+    sealing = web.Request { method: "PUT", body: :bytes("application/json", list) }
     _ = client(json.parse(issued.body).at("key").text())
       .request("/rounds/{id}/parties/{code(party)}/list", sealing)
   }
