@@ -3,7 +3,7 @@ import time
 import server/access_test { Customer }
 import server/request_search
 import server/scenarios {
-  anonymous, kill, move_clock, power_loss, served_routes, set_disk_fault, start, wait,
+  anonymous, checkpoint, kill, move_clock, power_loss, served_routes, set_disk_fault, start, wait,
 }
 import server/two_worlds
 import ./scenes {
@@ -110,6 +110,23 @@ test "a party's key opens no staff route, and ends when another is issued" {
     _ = whip(round, "red")
     expect red.post("/rounds", "").status() == 401
     expect clerk().post("{round}/parties/pink/key", "").status() == 404
+  })
+}
+
+test "the audit line for a key names the clerk, the round and the party, and never the key" {
+  with_server(() => {
+    code = each("red", "a-code-that-is-as-long-as-any-may-be-040")
+    round = open_round(sample_round.replace(`"red"`, "\"{code}\""))
+    since = checkpoint()
+    key = clerk().post("{round}/parties/{code}/key", "").text_at("key")
+    [line] = since.log_lines() else panic("issuing a key logs one line")
+    expect line.ends_with("/key caller clerk on {round.trim_prefix("/rounds/")} {code}")
+
+    holder = anonymous().with_header("authorization", "Bearer {key}")
+    expect holder.put("{round}/parties/{code}/list", list_of([])).status() == 200
+    expect holder.post("{round}/parties/{code}/key", "").status() == 403
+    wait(1h)
+    expect since.places_reached(key).is_empty()
   })
 }
 
