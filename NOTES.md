@@ -19,6 +19,7 @@
 8. A list is stored as its party wrote it, and each sealing shows on its public receipt, with the true time and the next revision.
 9. The published turns, passes, ties, table and totals, and a what-if's changes, are a true and complete account of the picks.
 10. A list that says which revision it replaces never replaces any other, so it's sealed at most once, however often and however late it arrives.
+11. The audit line for issuing a key names the clerk, the round and the party, and never the key.
 
 ## Other rules
 - A round's terms and closing time can't be amended. To correct them, staff withdraw the round and open another. A withdrawn round stays on show, and its lists are never opened.

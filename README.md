@@ -9,6 +9,8 @@ An HTTP service that shares out a parliament's committee chairs and deputy chair
 
 `STAFF_TOKENS` is a list of `name:token` pairs, with commas between them. `HOST`, `PORT` and `DATA` default to 127.0.0.1, 8080 and the folder data/. Set `HOSTS` to any domain names that it should answer to.
 
+The log goes to standard error. Keep it, since it has an audit line for each request to issue a key, with the clerk's name, the round's id and the party's code. The key itself is never logged.
+
 This runs a round that closes in ten seconds:
 
 ```sh
@@ -114,6 +116,7 @@ What's kept secret (src/privacy.stet, src/main.stet and package.stet):
 - That handlers pass on the right caller and inputs, reading and writing JSON, a round's `status`, and the list of rounds.
 - That a valid withdrawal, key request or read of a list succeeds, and that a round does close on time and survives crashes, disk faults and races.
 - That staff's writes give no list away, and that sealing ignores an `idempotency-key`.
+- That the audit line for a key names its party, and that the key isn't logged.
 - Which refusal a list gets, and the revision in `stale_revision`'s message.
 
 The sequence is also compared with a separate model, and test/largest_round.stet runs the built server at its limits.

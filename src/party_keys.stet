@@ -8,7 +8,10 @@ import ./access
 import ./state { database, PartyKey }
 
 pub fn add_routes(edit router: http.Router<Text>) {
-  router.write("POST /rounds/:id/parties/:code/key", issue)
+  // The audit line names the party, so that a disputed list can be traced to a replaced key.
+  router.with(http.Options { logged_params: ["code"] }, group => {
+    group.write("POST /rounds/:id/parties/:code/key", issue)
+  })
 }
 
 // Any earlier key of the party's stops working.
