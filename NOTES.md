@@ -1,12 +1,7 @@
 # Notes
 
 ## Open questions
-- **May staff be trusted with the parties' keys?** They issue each key and see it. So just before closing, a clerk could lock a party out and replace its list with an empty one. The public receipt would show a new time and revision, but not who did it, and the party's list would be lost. The alternative is for each party to register a secret of its own, which staff then couldn't replace if it were lost or stolen.
-- **Must a reserved post be filled where it can be?** SPEC.md only keeps it from governing parties, so no pick is held back for a later one's sake. If the only opposition party takes a committee's deputy, its reserved chair stays vacant, even if every party lists every post. The alternative is to skip a wish that would leave a post with no eligible party.
-- **Has finance "gone" if the wishing party holds it?** It has, so a party that lists finance, and then health only if finance has gone, can get both. To mean "gone to a rival", it adds `not_held_by` itself. The alternative is for `gone` to mean that.
-- **What happens to a post that no list asks for?** SPEC.md says that every pick is made from the lists, so it is published as vacant, for staff to settle. Handing it out anyway could give a party health when it wanted health only if finance had gone.
-- **Do the lists become public at closing?** SPEC.md publishes only the sequence, so they don't. After closing, a list can be read by its party and by staff. A what-if gives away parts of the lists, so it is for staff alone.
-- **Which rule settles ties?** SPEC.md names none, so staff choose one for each round, and it is published with the round.
+None.
 
 ## Rules that must always hold
 1. A turn goes to the party with the highest seats / (posts so far + 1), of those whose lists ask for something that they can have. Fractions are compared exactly, and only the published rule settles a tie.
@@ -22,6 +17,12 @@
 11. The audit line for issuing a key names the clerk, the round and the party, and never the key.
 
 ## Other rules
+- Staff are trusted with the keys. The receipts and the audit lines are the check on them.
+- No pick is held back for a later one's sake, even if a reserved post then stays vacant.
+- A post has `gone` whoever holds it, even the wishing party.
+- A post that no list asks for is vacant at closing.
+- Lists stay private after closing: only a list's party and staff can read it. The what-if is for staff alone.
+- Staff choose the tie rule for each round.
 - A round's terms and closing time can't be amended. To correct them, staff withdraw the round and open another. A withdrawn round stays on show, and its lists are never opened.
 - A list's time is the millisecond at which its turn to be saved comes, once all of it has arrived. At the closing time exactly, it is late.
 - A round's `status` is `open` until its picks are saved, which a full disk can delay. It takes no list meanwhile.

@@ -80,6 +80,8 @@ Send `replaces` with every list. One without it is sealed each time that it arri
 - **If the receipts show a sealing that you can't account for,** ask staff for a new key, and seal your list again.
 - **If the closing time has passed,** a retry gets 409 `not_open`. The receipts say whether a list got in, and you can read the one that counted once the round has closed.
 
+Don't leave sealing to the last second. While a very large round closes, other writes wait, for about two seconds at the limits. That pause can make a last-second list in another round late.
+
 ## What's proved, and what isn't
 
 The picking, for all terms and lists (src/allocation.stet):
