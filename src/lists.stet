@@ -1,6 +1,5 @@
 // The routes for wish lists.
 import error
-import format
 import json { Json }
 import server/http { Anyone, Request, Response, SignedIn }
 import server/rules
@@ -12,7 +11,7 @@ import ./rounds
 import ./sealed_list { SealedList }
 import ./state { database, State }
 import ./terms { Terms }
-import ./written_list { WrittenList }
+import ./written_list { NewList, WrittenList }
 
 pub fn add_routes(edit router: http.Router<Text>) {
   router.write("PUT /rounds/:id/parties/:code/list", seal)
@@ -26,14 +25,6 @@ pub data Receipt is Json { party: Text, sealed_at: Moment, revision: Int }
 fn receipt(code: Str, list: SealedList) -> Receipt {
   Receipt { party: code, sealed_at: list.sealed_at, revision: list.revision }
 }
-
-type Revision = Int where it >= 0
-
-// `replaces` is the revision on the party's receipt, or 0 if it has none.
-pub data NewList { written: format.Flat<WrittenList>, replaces: Revision? }
-
-// A null is refused, since a client that lost its revision would otherwise seal with no protection.
-NewList is Json { null_is_none = false }
 
 fn seal(caller: SignedIn<Text>, request: Request, id: Str, code: Str, new: NewList) -> Response {
   // Staff have seen the party's key. If a repeat were recognized, they could test guesses at its
@@ -50,7 +41,7 @@ pub fn store_list(edit state: State, tx: Tx, id: Str, code: Str, new: NewList) -
     == ((old state).rounds.row(id) is some(round)
       and round.stage is :open
       and tx.now < round.closes_at
-      and new.written.value.fits(round.terms)
+      and new.written().fits(round.terms)
       and round.terms.find_party(code) is some(party)
       and access.may_seal(tx, id, party)
       and (new.replaces is none
@@ -64,7 +55,7 @@ pub fn store_list(edit state: State, tx: Tx, id: Str, code: Str, new: NewList) -
       and round.terms.find_party(code) is some(party)
       and state.lists.differs_only_at((old state).lists, (id, party))
       and state.lists.row((id, party)) is some(list)
-      and new.written.value.means(round.terms, list.unseal())
+      and new.written().means(round.terms, list.unseal())
       and result == Receipt { party: code, sealed_at: tx.now, revision: list.revision }
   }
 
@@ -75,7 +66,7 @@ pub fn store_list(edit state: State, tx: Tx, id: Str, code: Str, new: NewList) -
   }
 
   rounds.check_open(round, tx.now)
-  wishes = new.written.value.resolve(round.terms)
+  wishes = new.written().resolve(round.terms)
 
   // This refusal comes last, and tells only what the public receipt does.
   current = state.lists.get((id, party))?.revision else 0

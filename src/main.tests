@@ -365,6 +365,15 @@ test "a `replaces` that's negative or isn't a whole number is refused" {
   })
 }
 
+test "a list with two faults is refused for the first" {
+  with_server(() => {
+    round = open_round()
+    body = `{"wishes":[{"committee":"health","office":"whip"}],"urgent":true}`
+    expect whip(round, "red").put("{round}/parties/red/list", body).text_at("field")
+      == "wishes[0].office"
+  })
+}
+
 test "every other refusal comes before a stale revision's" {
   with_server(() => {
     round = two_party_round()

@@ -4,12 +4,13 @@ import error
 import server/http { SignedIn, Staff }
 import server/saved_state { Tx }
 import ./access
-import ./lists { NewList }
+import ./lists
 import ./results { Move }
 import ./rounds { Paging }
 import ./sealed_list { SealedList }
 import ./state { State }
 import ./wishes { Wish }
+import ./written_list { NewList }
 
 // Other wishes that a party might have sealed.
 pub data Secret { round_id: Text, party: Size, wishes: List<Wish> }

@@ -15,6 +15,21 @@ type WrittenWishes = List<WrittenWish> where it.size <= 500
 pub type WrittenList { wishes: WrittenWishes }
 pub WrittenList is Json
 
+type Revision = Int where it >= 0
+
+// What a party sends to be sealed. `replaces` is the revision on its receipt, or 0 if it has none.
+pub type NewList { wishes: WrittenWishes, pub readonly replaces: Revision? }
+
+// A null is refused, since a client that lost its revision would otherwise seal with no protection.
+pub NewList is Json { null_is_none = false }
+
+pub fn NewList.written(self) -> WrittenList {
+  // `store_list` and its claims both call this, so they can't catch a slip in it.
+  claim result.wishes == @wishes
+
+  WrittenList { wishes: @wishes }
+}
+
 // Whether `list` has the same wishes, in the same order, each with the same conditions.
 pub spec fn WrittenList.means(self, terms: Terms, list: [Wish]) -> Bool {
   @wishes.size == list.size and every rank, wish in @wishes { wish.means(terms, list[rank]) }
