@@ -9,7 +9,7 @@ An HTTP service that shares out a parliament's committee chairs and deputy chair
 
 `STAFF_TOKENS` is a list of `name:token` pairs, with commas between them. `HOST`, `PORT` and `DATA` default to 127.0.0.1, 8080 and the folder data/. Set `HOSTS` to any domain names that it should answer to.
 
-The log goes to standard error. Keep it, since it has an audit line for each request to issue a key, with the clerk's name, the round's id and the party's code. The key itself is never logged.
+The log goes to standard error. Keep it, since it has an audit line for each of staff's requests to issue a key, with the clerk's name, the round's id and the party's code, and never the key. If the request then fails, a `not done` line follows. Lines can be lost in a crash, or if the log's disk is full.
 
 This runs a round that closes in ten seconds:
 
