@@ -10,26 +10,32 @@ None.
 4. A post reserved for the opposition never goes to a governing party.
 5. Nobody reads a wish list before closing, or can test a guess at it, even with its party's key. It is sealed or replaced only with that key, and only before the closing time.
 6. What has been published never changes: neither the terms and the tie rule, nor the sequence. Asking about a member changing parties changes nothing.
-7. Only staff open or withdraw a round, and only before its closing time. Only staff issue keys.
+7. Only staff open or withdraw a round, even a follow-up, and only before its closing time. Only staff issue keys.
 8. A list is stored as its party wrote it, and each sealing shows on its public receipt, with the true time and the next revision.
 9. The published turns, passes, ties, table and totals, and a what-if's changes, are a true and complete account of the picks.
 10. A list that says which revision it replaces never replaces any other, so it's sealed at most once, however often and however late it arrives.
 11. The audit line for issuing a key names the clerk, the round and the party, and never the key.
+12. A held post stays with its party, through any number of follow-ups and in any what-if, until staff vacate it.
+13. Only a closed round is followed, and it never has two follow-ups that aren't withdrawn, so no post has two holders. A follow-up has the earlier round's terms, apart from seats.
+14. In a follow-up, a held post counts as if its party had picked it. So rules 1 to 4 and 9 hold of the held posts and the new picks together, though only the new picks are turns, or need a wish.
 
 ## Other rules
 - Staff are trusted with the keys. The receipts and the audit lines are the check on them.
 - No pick is held back for a later one's sake, even if a reserved post then stays vacant.
 - A post has `gone` whoever holds it, even the wishing party.
-- A post that no list asks for is vacant at closing.
+- A post that isn't held, and that no list asks for, is vacant at closing.
 - Lists stay private after closing: only a list's party and staff can read it. The what-if is for staff alone.
 - Staff choose the tie rule for each round.
 - A round's terms and closing time can't be amended. To correct them, staff withdraw the round and open another. A withdrawn round stays on show, and its lists are never opened.
 - A list's time is the millisecond at which its turn to be saved comes, once all of it has arrived. At the closing time exactly, it is late.
 - A round's `status` is `open` until its picks are saved, which a full disk can delay. It takes no list meanwhile.
-- A party that sealed no list, or has no seats, gets no posts.
+- A party that sealed no list, or has no seats, gets no new posts. It keeps those that it holds.
 - A wish that can never be granted, such as a governing party's for a reserved post, is accepted and skipped.
 - A turn's `won_tie_against` names each party with the same quotient that the tie rule put behind, even one that would have passed. It and `passed` are in the order of the terms.
 - A what-if keeps every list as it was sealed, and every party on its side of the house.
 - Every other refusal of a list comes before `stale_revision`, which is the same whether or not the wishes match the sealed ones.
 - A `replaces` that's null, has an exponent or is over 2^63 - 1 gets 400, like one that's negative or isn't a whole number.
 - A party's revision carries on when its key is replaced.
+- A follow-up in which no post is held shows `held` as `[]`. A withdrawn one still shows its `follows`, its `held` and its seats.
+- The `field` for a bad entry in `vacate` or `seats` is the whole entry, such as `vacate[1]`. It's the first bad one, with `vacate` before `seats`, and of a repeated pair it's the later.
+- `nothing_vacant` asks only whether every post would be held. A follow-up opens even if no party could take what's vacant.
