@@ -80,14 +80,33 @@ fn next_pick(terms: Terms, lists: [List<Wish>], board: Board) -> Pick? {
   best
 }
 
-// Returns the picks in the order in which they're made.
-pub fn allocate(terms: Terms, lists: [List<Wish>]) -> List<Pick> {
-  require lists.size == terms.parties.size
+// Whether parties may have all of these posts at once.
+pub fn is_lawful(terms: Terms, picks: [Pick]) -> Bool {
+  every at, pick in picks {
+    terms.parties.get(pick.party) is some(party)
+      and terms.committees.get(pick.post.committee) is some(committee)
+      and not (party.governing and committee.reserved.has(pick.post.office))
+      and every earlier in 0..at { not clashes(picks[earlier], pick) }
+  }
+}
+
+fn clashes(a: Pick, b: Pick) -> Bool {
+  a.post == b.post or (a.post.committee == b.post.committee and a.party == b.party)
+}
+
+// Returns the posts that are `held` from an earlier round, which count as picks, and then the new
+// picks in the order in which they're made.
+pub fn allocate(terms: Terms, held: [Pick], lists: [List<Wish>]) -> List<Pick> {
+  require lists.size == terms.parties.size, is_lawful(terms, held)
 
   claim terminates
 
-  // Each pick is the one that the rules call for, and they go on until nobody can make another.
-  claim every turn, pick in result { comes_next(terms, lists, result[..turn], pick) }
+  // Each held post stays with its party, and the result can be held in turn.
+  claim held.size <= result.size and result[..held.size] == held
+  claim is_lawful(terms, result)
+
+  // Each new pick is the one that the rules call for, and they go on until nobody can make another.
+  claim every at in held.size..result.size { comes_next(terms, lists, result[..at], result[at]) }
   claim every party in 0..lists.size { not is_contender(terms, lists, result, party) }
 
   // No post is given twice, and no party has both posts of a committee.
@@ -107,10 +126,11 @@ pub fn allocate(terms: Terms, lists: [List<Wish>]) -> List<Pick> {
     }
   }
 
-  // Nobody is given a post that they didn't ask for.
-  claim every pick in result { lists[pick.party].any(wish => wish.post == pick.post) }
+  // Nobody is given a new post that they didn't ask for.
+  claim every pick in result[held.size..] { lists[pick.party].any(wish => wish.post == pick.post) }
 
   var board = Board()
+  for pick in held { board.add(pick) }
   loop {
     decreases board.free_slots()
 

@@ -10,12 +10,12 @@ pub proof fn table_keeps_the_rules(terms: Terms, lists: List<List<Wish>>) {
   require terms.is_unambiguous(), lists.size == terms.parties.size
 
   // No committee is shown with the same party in both posts.
-  claim if allocate(terms, lists) returns picks and Report(terms, picks) returns shown {
+  claim if allocate(terms, [], lists) returns picks and Report(terms, picks) returns shown {
     every row in shown.committees { row.chair is none or row.chair != row.deputy }
   }
 
   // No governing party is shown in a reserved post.
-  claim if allocate(terms, lists) returns picks and Report(terms, picks) returns shown {
+  claim if allocate(terms, [], lists) returns picks and Report(terms, picks) returns shown {
     every at, row in shown.committees {
       reserved = terms.committees[at].reserved
       every party in terms.parties {
@@ -28,7 +28,7 @@ pub proof fn table_keeps_the_rules(terms: Terms, lists: List<List<Wish>>) {
   }
 
   // Each turn's post is shown as held by that turn's party.
-  claim if allocate(terms, lists) returns picks and Report(terms, picks) returns shown {
+  claim if allocate(terms, [], lists) returns picks and Report(terms, picks) returns shown {
     every turn in shown.turns {
       every row in shown.committees {
         if row.committee == turn.committee {
@@ -43,7 +43,7 @@ pub proof fn passes_are_real(terms: Terms, lists: List<List<Wish>>) {
   require terms.is_unambiguous(), lists.size == terms.parties.size
 
   // No party is said to have passed while it had a wish that could be granted.
-  claim if allocate(terms, lists) returns picks and Report(terms, picks) returns shown {
+  claim if allocate(terms, [], lists) returns picks and Report(terms, picks) returns shown {
     every at, turn in shown.turns {
       every party, list in lists {
         if turn.passed.has(terms.parties[party].code) {
@@ -53,7 +53,7 @@ pub proof fn passes_are_real(terms: Terms, lists: List<List<Wish>>) {
     }
   }
 
-  if allocate(terms, lists) returns picks and Report(terms, picks) returns shown {
+  if allocate(terms, [], lists) returns picks and Report(terms, picks) returns shown {
     prove every at, turn in shown.turns {
       every party in 0..lists.size {
         if turn.passed.has(terms.parties[party].code) {
@@ -68,13 +68,13 @@ pub proof fn totals_match_the_table(terms: Terms, lists: List<List<Wish>>, party
   require terms.is_unambiguous(), lists.size == terms.parties.size, party < lists.size
 
   // A party's total is the number of committees in which it's shown.
-  claim if allocate(terms, lists) returns picks and Report(terms, picks) returns shown {
+  claim if allocate(terms, [], lists) returns picks and Report(terms, picks) returns shown {
     share = shown.parties[party]
     share.posts
       == shown.committees.count(row => row.chair == share.party or row.deputy == share.party)
   }
 
-  if allocate(terms, lists) returns picks and Report(terms, picks) returns shown {
+  if allocate(terms, [], lists) returns picks and Report(terms, picks) returns shown {
     code = terms.parties[party].code
     a_committee_for_each_pick(picks, party, terms.committees.size)
     prove every at, row in shown.committees {

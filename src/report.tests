@@ -6,7 +6,7 @@ import ./wishes { Wish }
 // Each party wishes for these posts, with no conditions.
 fn report_on(tie_rule: TieRule, seats: [Seats], wanted: [List<Post>]) -> Report {
   terms = Terms { ..sample_terms(seats, 3), tie_rule }
-  Report(terms, allocate(terms, wanted.map(posts => posts.map(post => Wish { post }))))
+  Report(terms, allocate(terms, [], wanted.map(posts => posts.map(post => Wish { post }))))
 }
 
 // At the second turn, the quotients are 3/1, 6/2 and 3/1.

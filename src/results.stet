@@ -46,7 +46,7 @@ pub fn effect_of(state: State, caller: Staff<Text>, id: Str, move: Move) -> Effe
     succeeds
       and identical(
         result,
-        Effect(moved, picks, allocation.allocate(moved, state.unseal_lists(id, round.terms))),
+        Effect(moved, picks, allocation.allocate(moved, [], state.unseal_lists(id, round.terms))),
       )
   } else {
     fails
@@ -56,6 +56,6 @@ pub fn effect_of(state: State, caller: Staff<Text>, id: Str, move: Move) -> Effe
   from = error.check_field("from", round.terms.find_party(move.from), "isn't a party of this round")
   to = error.check_field("to", round.terms.find_party(move.to), "isn't a party of this round")
   moved = what_if.move_member(round.terms, from, to)
-  picks = allocation.allocate(moved, access.read_all_lists(state, caller, id))
+  picks = allocation.allocate(moved, [], access.read_all_lists(state, caller, id))
   Effect(moved, round.picks(), picks)
 }

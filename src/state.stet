@@ -108,7 +108,7 @@ pub State is saved_state.Stored {
       :closed(picks) = round.stage else return true
       old_round == new_round
         or (tx.now >= round.closes_at
-          and picks == allocation.allocate(round.terms, before.unseal_lists(id, round.terms)))
+          and picks == allocation.allocate(round.terms, [], before.unseal_lists(id, round.terms)))
     })
 
     kept_closing = tx.keeps_rule(
