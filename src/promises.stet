@@ -1,21 +1,24 @@
-// What the reader of a report can rely on, whatever the terms and the lists. These claims run from
-// the lists to the report, so nothing can go wrong between the picks and what's shown of them.
-import ./allocation { allocate, is_ahead }
+// What the reader of a report can rely on, whatever the terms, the held posts and the lists. These
+// claims run from the lists to the report, so nothing can go wrong between the picks and what's
+// shown of them.
+import ./allocation { allocate, is_ahead, is_lawful }
 import ./board { Pick }
 import ./report { Report }
 import ./terms { Terms }
 import ./wishes { can_pick, Wish }
 
-pub proof fn table_keeps_the_rules(terms: Terms, lists: List<List<Wish>>) {
-  require terms.is_unambiguous(), lists.size == terms.parties.size
+pub proof fn table_keeps_the_rules(terms: Terms, held: List<Pick>, lists: List<List<Wish>>) {
+  require terms.is_unambiguous(), is_lawful(terms, held), lists.size == terms.parties.size
 
   // No committee is shown with the same party in both posts.
-  claim if allocate(terms, [], lists) returns picks and Report(terms, picks) returns shown {
+  claim if allocate(terms, held, lists) returns picks
+      and Report(terms, picks, held.size) returns shown {
     every row in shown.committees { row.chair is none or row.chair != row.deputy }
   }
 
   // No governing party is shown in a reserved post.
-  claim if allocate(terms, [], lists) returns picks and Report(terms, picks) returns shown {
+  claim if allocate(terms, held, lists) returns picks
+      and Report(terms, picks, held.size) returns shown {
     every at, row in shown.committees {
       reserved = terms.committees[at].reserved
       every party in terms.parties {
@@ -27,8 +30,19 @@ pub proof fn table_keeps_the_rules(terms: Terms, lists: List<List<Wish>>) {
     }
   }
 
+  // Each held post is shown with the party that held it.
+  claim if allocate(terms, held, lists) returns picks
+      and Report(terms, picks, held.size) returns shown {
+    every pick in held {
+      row = shown.committees[pick.post.committee]
+      (if pick.post.office is :chair { row.chair } else { row.deputy })
+        == terms.parties[pick.party].code
+    }
+  }
+
   // Each turn's post is shown as held by that turn's party.
-  claim if allocate(terms, [], lists) returns picks and Report(terms, picks) returns shown {
+  claim if allocate(terms, held, lists) returns picks
+      and Report(terms, picks, held.size) returns shown {
     every turn in shown.turns {
       every row in shown.committees {
         if row.committee == turn.committee {
@@ -39,42 +53,52 @@ pub proof fn table_keeps_the_rules(terms: Terms, lists: List<List<Wish>>) {
   }
 }
 
-pub proof fn passes_are_real(terms: Terms, lists: List<List<Wish>>) {
-  require terms.is_unambiguous(), lists.size == terms.parties.size
+pub proof fn passes_are_real(terms: Terms, held: List<Pick>, lists: List<List<Wish>>) {
+  require terms.is_unambiguous(), is_lawful(terms, held), lists.size == terms.parties.size
 
   // No party is said to have passed while it had a wish that could be granted.
-  claim if allocate(terms, [], lists) returns picks and Report(terms, picks) returns shown {
+  claim if allocate(terms, held, lists) returns picks
+      and Report(terms, picks, held.size) returns shown {
     every at, turn in shown.turns {
       every party, list in lists {
         if turn.passed.has(terms.parties[party].code) {
-          not can_pick(terms, picks[..at], party, list)
+          not can_pick(terms, picks[..held.size + at], party, list)
         }
       }
     }
   }
 
-  if allocate(terms, [], lists) returns picks and Report(terms, picks) returns shown {
+  if allocate(terms, held, lists) returns picks and Report(terms, picks, held.size) returns shown {
     prove every at, turn in shown.turns {
       every party in 0..lists.size {
         if turn.passed.has(terms.parties[party].code) {
-          is_ahead(terms, picks[..at], party, picks[at].party)
+          is_ahead(terms, picks[..held.size + at], party, picks[held.size + at].party)
         }
       }
     }
   }
 }
 
-pub proof fn totals_match_the_table(terms: Terms, lists: List<List<Wish>>, party: Size) {
-  require terms.is_unambiguous(), lists.size == terms.parties.size, party < lists.size
+pub proof fn totals_match_the_table(
+  terms: Terms,
+  held: List<Pick>,
+  lists: List<List<Wish>>,
+  party: Size,
+) {
+  require terms.is_unambiguous(),
+    is_lawful(terms, held),
+    lists.size == terms.parties.size,
+    party < lists.size
 
   // A party's total is the number of committees in which it's shown.
-  claim if allocate(terms, [], lists) returns picks and Report(terms, picks) returns shown {
+  claim if allocate(terms, held, lists) returns picks
+      and Report(terms, picks, held.size) returns shown {
     share = shown.parties[party]
     share.posts
       == shown.committees.count(row => row.chair == share.party or row.deputy == share.party)
   }
 
-  if allocate(terms, [], lists) returns picks and Report(terms, picks) returns shown {
+  if allocate(terms, held, lists) returns picks and Report(terms, picks, held.size) returns shown {
     code = terms.parties[party].code
     a_committee_for_each_pick(picks, party, terms.committees.size)
     prove every at, row in shown.committees {

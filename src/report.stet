@@ -15,13 +15,13 @@ pub data Turn {
   won_tie_against: List<Text>,  // Parties with the same quotient, which the tie rule put behind.
 }
 
-// Whether this is a true account of `pick`, which was made after the `earlier` ones.
+// Whether this is a true account of `pick`, which was made after the `earlier` ones. Those include
+// any held posts.
 spec fn Turn.describes(self, terms: Terms, earlier: [Pick], pick: Pick) -> Bool {
   picker = terms.parties.get(pick.party) else return false
   committee = terms.committees.get(pick.post.committee) else return false
 
-  @turn == earlier.size + 1
-    and @party == picker.code
+  @party == picker.code
     and @seats == picker.seats
     and @divisor == earlier.count(made => made.party == pick.party) + 1
     and @committee == committee.code
@@ -56,9 +56,14 @@ pub data Report { turns: List<Turn>, committees: List<Holders>, parties: List<Sh
 pub Report is Json
 pub Holders is Json { writes_null = true }
 
-pub fn Report.new(terms: Terms, picks: [Pick]) -> Report {
-  claim result.turns.size == picks.size
-  claim every at, turn in result.turns { turn.describes(terms, picks[..at], picks[at]) }
+// The first `held_count` picks are posts from an earlier round. They count, but they aren't turns.
+pub fn Report.new(terms: Terms, picks: [Pick], held_count: Size) -> Report {
+  require held_count <= picks.size
+
+  claim result.turns.size == picks.size - held_count
+  claim every at, turn in result.turns {
+    turn.turn == at + 1 and turn.describes(terms, picks[..held_count + at], picks[held_count + at])
+  }
 
   // Each committee has a row, which names the parties that picked its posts.
   claim result.committees.size == terms.committees.size
@@ -77,7 +82,9 @@ pub fn Report.new(terms: Terms, picks: [Pick]) -> Report {
   }
 
   Report {
-    turns: List.filled_by(picks.size, at => describe_turn(terms, picks[..at], picks[at])),
+    turns: List.filled_by(picks.size - held_count, at => {
+      describe_turn(terms, at + 1, picks[..held_count + at], picks[held_count + at])
+    }),
     committees: List.filled_by(terms.committees.size, committee => Holders {
       committee: terms.committees[committee].code,
       chair: holder_code(terms, picks, Post { committee, office: :chair }),
@@ -108,8 +115,8 @@ pub fn holder_code(terms: Terms, picks: [Pick], post: Post) -> Text? {
   terms.parties[found.party].code
 }
 
-fn describe_turn(terms: Terms, earlier: [Pick], pick: Pick) -> Turn {
-  claim result.describes(terms, earlier, pick)
+fn describe_turn(terms: Terms, turn: Int, earlier: [Pick], pick: Pick) -> Turn {
+  claim result.turn == turn and result.describes(terms, earlier, pick)
 
   picker = standing_of(terms, earlier, pick.party)
   var passed = List<Text>(), won_tie_against = List<Text>()
@@ -127,7 +134,7 @@ fn describe_turn(terms: Terms, earlier: [Pick], pick: Pick) -> Turn {
   }
 
   Turn {
-    turn: earlier.size + 1,
+    turn,
     party: terms.parties[pick.party].code,
     seats: picker.seats,
     divisor: picker.posts + 1,

@@ -6,7 +6,7 @@ import ./wishes { Wish }
 // Each party wishes for these posts, with no conditions.
 fn report_on(tie_rule: TieRule, seats: [Seats], wanted: [List<Post>]) -> Report {
   terms = Terms { ..sample_terms(seats, 3), tie_rule }
-  Report(terms, allocate(terms, [], wanted.map(posts => posts.map(post => Wish { post }))))
+  Report(terms, allocate(terms, [], wanted.map(posts => posts.map(post => Wish { post }))), 0)
 }
 
 // At the second turn, the quotients are 3/1, 6/2 and 3/1.
@@ -44,4 +44,24 @@ test "the table and the totals show every pick, vacancy and empty-handed party" 
     Share { party: "p1", seats: 4, posts: 2 },
     Share { party: "p2", seats: 1, posts: 0 },
   ]
+}
+
+test "a held post counts in the divisor, the ties, the table and the totals, but isn't a turn" {
+  picks = [Pick { party: 0, post: chair(0) }, Pick { party: 0, post: deputy(1) }]
+  shown = Report(sample_terms([6, 3], 2), picks, 1)
+  expect shown.turns == [
+    Turn {
+      turn: 1,
+      party: "p0",
+      seats: 6,
+      divisor: 2,
+      committee: "c1",
+      office: :deputy,
+      passed: [],
+      won_tie_against: ["p1"],
+    },
+  ]
+
+  expect shown.committees[0] == Holders { committee: "c0", chair: "p0", deputy: none }
+  expect shown.parties.map(share => share.posts) == [2, 0]
 }

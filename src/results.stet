@@ -20,13 +20,13 @@ fn show(_: Anyone, request: Request, id: Str) -> Report {
 pub fn report_of(state: State, id: Str) -> Report {
   // A closed round's report is made from its own terms and saved picks, and no other round has one.
   claim if state.rounds.row(id) is some(round) and round.stage is :closed(picks) {
-    succeeds and result == Report(round.terms, picks)
+    succeeds and result == Report(round.terms, picks, 0)
   } else {
     fails
   }
 
   round = error.found(state.rounds.get(id))
-  Report(round.terms, round.picks())
+  Report(round.terms, round.picks(), 0)
 }
 
 pub data Move is http.Query { from: Text, to: Text }
@@ -46,7 +46,12 @@ pub fn effect_of(state: State, caller: Staff<Text>, id: Str, move: Move) -> Effe
     succeeds
       and identical(
         result,
-        Effect(moved, picks, allocation.allocate(moved, [], state.unseal_lists(id, round.terms))),
+        Effect(
+          moved,
+          picks,
+          allocation.allocate(moved, [], state.unseal_lists(id, round.terms)),
+          0,
+        ),
       )
   } else {
     fails
@@ -57,5 +62,5 @@ pub fn effect_of(state: State, caller: Staff<Text>, id: Str, move: Move) -> Effe
   to = error.check_field("to", round.terms.find_party(move.to), "isn't a party of this round")
   moved = what_if.move_member(round.terms, from, to)
   picks = allocation.allocate(moved, [], access.read_all_lists(state, caller, id))
-  Effect(moved, round.picks(), picks)
+  Effect(moved, round.picks(), picks, 0)
 }

@@ -63,10 +63,10 @@ spec fn changes_until(terms: Terms, actual_picks: [Pick], picks: [Pick], end: In
   })
 }
 
-pub fn Effect.new(moved: Terms, actual_picks: [Pick], picks: [Pick]) -> Effect {
+pub fn Effect.new(moved: Terms, actual_picks: [Pick], picks: [Pick], held_count: Size) -> Effect {
   // Each post that changes hands is listed once, and no other is.
   claim result.changes == changes_until(moved, actual_picks, picks, moved.committees.size)
-  claim result.result == Report(moved, picks)
+  claim result.result == Report(moved, picks, held_count)
 
   var changes = List<Change>()
   for at, committee in moved.committees {
@@ -82,5 +82,5 @@ pub fn Effect.new(moved: Terms, actual_picks: [Pick], picks: [Pick]) -> Effect {
     }
   }
 
-  Effect { changes, result: Report(moved, picks) }
+  Effect { changes, result: Report(moved, picks, held_count) }
 }
