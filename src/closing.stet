@@ -18,6 +18,6 @@ fn close(edit state: State, edit tx: Tx, id: Str) {
   // If the clock has just been set back, the job comes back to this round.
   if round.stage is not :open or tx.now < round.closes_at { return }
 
-  picks = allocation.allocate(round.terms, [], state.unseal_lists(id, round.terms))
+  picks = allocation.allocate(round.terms, round.held, state.unseal_lists(id, round.terms))
   state.rounds.put(id, Round { ..round, stage: :closed(picks) })
 }

@@ -9,6 +9,7 @@ import server/http
 import server/saved_state
 import ./access
 import ./closing
+import ./follow_ups
 import ./lists
 import ./party_keys
 import ./privacy
@@ -32,6 +33,7 @@ claim never uses sealed_list.SealedList.new except [lists.store_list]
 
 fn add_routes(edit router: http.Router<Text>) {
   rounds.add_routes(edit router)
+  follow_ups.add_routes(edit router)
   party_keys.add_routes(edit router)
   lists.add_routes(edit router)
   results.add_routes(edit router)

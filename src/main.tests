@@ -7,9 +7,10 @@ import server/scenarios {
 }
 import server/two_worlds
 import ./scenes {
-  clerk, finance_list, health_list, list_of, open_round, red_list, replacing, sample_round,
-  sample_turns, sealed_round, server_settings, turns_in, two_party_round, wait_until_closing_in,
-  whip,
+  deputies, follow, follow_up, held_in, refusal_to_follow, round_of_chairs, seal, seal_for_all,
+  totals_in, clerk, finance_list, health_list, list_of, open_round, red_list, replacing,
+  sample_round, sample_turns, sealed_round, server_settings, turns_in, two_party_round,
+  wait_until_closing_in, whip,
 }
 
 with scenarios
@@ -162,6 +163,7 @@ const statuses_by_route: List<(Text, Text)> = [
   ("GET /rounds/:id/parties/:code/list", "401 403 403 200 200"),
   ("PUT /rounds/:id/parties/:code/list", "401 403 403 409 403"),
   ("POST /rounds", "401 403 403 403 400"),
+  ("POST /rounds/:id/follow-up", "401 403 403 403 400"),
   ("POST /rounds/:id/withdraw", "401 403 403 403 409"),
   ("POST /rounds/:id/parties/:code/key", "401 403 403 403 201"),
 ]
@@ -532,6 +534,8 @@ test "before closing, not even staff can learn what a list says" {
       },
     )
 
+    expect refusal_to_follow(round, follow_up()) == "409 not_closed"
+
     // The library wants Red to tell the worlds apart, but not even Red can read its list yet.
     _ = red.get(if is_empty { "/rounds/unknown" } else { round[..] })
     worlds.also_get([path, "{round}/what-if?from=red&to=blue"])
@@ -713,5 +717,96 @@ test "whatever fails, a list that names its revision and is retried is sealed ju
 
     expect red.put(path, request).status() == if was_sealed { 409 } else { 200 }
     expect anonymous().get("{round}/receipts").int_at("receipts.0.revision") == 1
+  })
+}
+
+test "a follow-up has the earlier round's terms and holders, and none of its keys or lists" {
+  with_server(() => {
+    first = round_of_chairs()
+    (before, published) = (anonymous().get(first), anonymous().get("{first}/result"))
+    for field in ["follows", "held", "followed_by"] { expect not before.contains(field) }
+
+    opened = clerk().post("{first}/follow-up", follow_up())
+    id = opened.text_at("id")
+    second = "/rounds/{id}"
+    expect opened.status() == 201 and opened.body == anonymous().get(second).body
+    expect opened.text_at("title") == "Autumn" and opened.text_at("status") == "open"
+    expect opened.json_at("terms") == before.json_at("terms")
+    expect "/rounds/{opened.text_at("follows")}" == first and not opened.contains("followed_by")
+    expect opened.json_at("held.0") == `{"committee":"finance","office":"chair","party":"red"}`
+    expect held_in(opened) == ["finance chair red", "health chair red", "audit chair blue"]
+    expect anonymous().get("{second}/receipts").json_at("receipts") == "[]"
+
+    refused = whip(first, "red").put("{second}/parties/red/list", deputies)
+    expect refused.status() == 403 and refused.text_at("error") == "not_your_list"
+
+    seal_for_all(second, deputies)
+    wait(each(1m, 1h))
+    expect anonymous().get(first).body
+      == before.body.trim_suffix("}") + ",\"followed_by\":\"{id}\"}"
+    expect anonymous().get("{first}/result").body == published.body
+  })
+}
+
+test "a follow-up shares out the vacant posts, and its result is the whole picture" {
+  with_server(() => {
+    second = follow(round_of_chairs())
+    seal_for_all(second, deputies)
+    wait(1h)
+    published = anonymous().get("{second}/result")
+    expect turns_in(published)
+      == ["1 green 20 1 finance deputy", "2 red 50 3 audit deputy", "3 blue 30 2 health deputy"]
+    for at in 0..3 { expect published.json_at("turns.{at}.passed") == "[]" }
+    expect published.json_at("committees")
+      == `[{"committee":"finance","chair":"red","deputy":"green"},`
+        + `{"committee":"health","chair":"red","deputy":"blue"},`
+        + `{"committee":"audit","chair":"blue","deputy":"red"}]`
+    expect totals_in(published) == [3, 2, 1]
+  })
+}
+
+test "a held post has gone and is held by its party, and a wish for it is skipped" {
+  with_server(() => {
+    second = follow(round_of_chairs())
+    list = `{"wishes":[{"committee":"health","office":"chair"},`
+      + `{"committee":"finance","office":"deputy","only_if":[`
+      + `{"committee":"finance","office":"chair","state":"free"}]},`
+      + `{"committee":"health","office":"deputy","only_if":[`
+      + `{"committee":"health","office":"chair","state":{"held_by":"red"}}]}]}`
+    seal(second, "blue", list)
+    wait(1h)
+    published = anonymous().get("{second}/result")
+    expect turns_in(published) == ["1 blue 30 2 health deputy"]
+    expect published.json_at("turns.0.passed") == `["red","green"]`
+    expect totals_in(published) == [2, 2, 0]
+  })
+}
+
+test "a follow-up with no lists has no turns, keeps every holder and can be followed" {
+  with_server(() => {
+    first = round_of_chairs()
+    second = follow(first)
+    wait(1h)
+    (before, after) = (anonymous().get("{first}/result"), anonymous().get("{second}/result"))
+    expect after.json_at("turns") == "[]"
+    for part in ["committees", "parties"] { expect after.json_at(part) == before.json_at(part) }
+    expect held_in(anonymous().get(follow(second))) == held_in(anonymous().get(second))
+  })
+}
+
+test "only a closed round with a vacancy and no follow-up can be followed" {
+  with_server(() => {
+    first = round_of_chairs()
+    expect refusal_to_follow("/rounds/unknown", follow_up()) == "404 not_found"
+    withdrawn = follow(first)
+    expect refusal_to_follow(first, follow_up()) == "409 already_followed"
+    expect refusal_to_follow(withdrawn, follow_up()) == "409 not_closed"
+    expect clerk().post("{withdrawn}/withdraw", "").status() == 204
+    expect refusal_to_follow(withdrawn, follow_up()) == "409 not_closed"
+
+    second = follow(first)
+    seal_for_all(second, deputies)
+    wait(1h)
+    expect refusal_to_follow(second, follow_up()) == "409 nothing_vacant"
   })
 }

@@ -20,13 +20,13 @@ fn show(_: Anyone, request: Request, id: Str) -> Report {
 pub fn report_of(state: State, id: Str) -> Report {
   // A closed round's report is made from its own terms and saved picks, and no other round has one.
   claim if state.rounds.row(id) is some(round) and round.stage is :closed(picks) {
-    succeeds and result == Report(round.terms, picks, 0)
+    succeeds and result == Report(round.terms, picks, round.held.size)
   } else {
     fails
   }
 
   round = error.found(state.rounds.get(id))
-  Report(round.terms, round.picks(), 0)
+  Report(round.terms, round.picks(), round.held.size)
 }
 
 pub data Move is http.Query { from: Text, to: Text }
@@ -49,8 +49,8 @@ pub fn effect_of(state: State, caller: Staff<Text>, id: Str, move: Move) -> Effe
         Effect(
           moved,
           picks,
-          allocation.allocate(moved, [], state.unseal_lists(id, round.terms)),
-          0,
+          allocation.allocate(moved, round.held, state.unseal_lists(id, round.terms)),
+          round.held.size,
         ),
       )
   } else {
@@ -61,6 +61,6 @@ pub fn effect_of(state: State, caller: Staff<Text>, id: Str, move: Move) -> Effe
   from = error.check_field("from", round.terms.find_party(move.from), "isn't a party of this round")
   to = error.check_field("to", round.terms.find_party(move.to), "isn't a party of this round")
   moved = what_if.move_member(round.terms, from, to)
-  picks = allocation.allocate(moved, [], access.read_all_lists(state, caller, id))
-  Effect(moved, round.picks(), picks, 0)
+  picks = allocation.allocate(moved, round.held, access.read_all_lists(state, caller, id))
+  Effect(moved, round.picks(), picks, round.held.size)
 }

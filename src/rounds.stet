@@ -5,7 +5,7 @@ import server/http { Anyone, Created, Reply, Request, Response, Staff }
 import server/verbs { Verbs }
 import ./access
 import ./state { database, Round, State }
-import ./terms { Name, Terms }
+import ./terms { Name, Office, Terms }
 
 pub fn add_routes(edit router: http.Router<Text>) {
   router.write("POST /rounds", open)
@@ -24,21 +24,38 @@ fn status_of(round: Round) -> Status {
   }
 }
 
+data HeldPost { committee: Text, office: Office, party: Text }
+
+// In the committees' order, with a chair before its deputy.
+fn held_posts(round: Round) -> List<HeldPost> {
+  round.held.sorted_by(pick => (pick.post.committee, Int(pick.post.office))).map(pick => HeldPost {
+    committee: round.terms.committees[pick.post.committee].code,
+    office: pick.post.office,
+    party: round.terms.parties[pick.party].code,
+  })
+}
+
 pub data RoundView is Json {
   id: Text,
   title: Text,
   closes_at: Moment,
   status: Status,
   terms: Terms,
+  follows: Text?,
+  held: List<HeldPost>?,
+  followed_by: Text?,
 }
 
-fn view(id: Str, round: Round) -> RoundView {
+pub fn view(state: State, id: Str, round: Round) -> RoundView {
   RoundView {
     id,
     title: round.title,
     closes_at: round.closes_at,
     status: status_of(round),
     terms: round.terms,
+    follows: round.follows,
+    held: if round.follows is none { none } else { held_posts(round) },
+    followed_by: state.follow_up_of(id),
   }
 }
 
@@ -47,6 +64,10 @@ pub fn check_open(round: Round, now: Moment) {
   if not round.is_open_at(now) {
     fail error.conflict("The round is no longer open.", code: "not_open")
   }
+}
+
+pub fn check_closing_time(closes_at: Moment, now: Moment) {
+  error.check(now < closes_at, "The closing time has passed.", code: "closes_in_past")
 }
 
 data NewRound is Json { title: Name, closes_at: Moment, terms: Terms }
@@ -73,10 +94,10 @@ fn store_round(edit state: State, id: Str, new: NewRound, now: Moment) -> RoundV
     code: "repeated_code",
   )
 
-  error.check(now < new.closes_at, "The closing time has passed.", code: "closes_in_past")
+  check_closing_time(new.closes_at, now)
   round = Round { title: new.title, closes_at: new.closes_at, terms: new.terms }
   state.rounds.insert(id, round)
-  view(id, round)
+  view(state, id, round)
 }
 
 type PageSize = Int where 1 <= it <= 200
@@ -110,7 +131,7 @@ pub fn view_of(state: State, id: Str) -> RoundView {
     fails
   }
 
-  view(id, error.found(state.rounds.get(id)))
+  view(state, id, error.found(state.rounds.get(id)))
 }
 
 fn withdraw(caller: Staff<Text>, request: Request, id: Str) -> Response {

@@ -53,15 +53,14 @@ pub const red_list = `{"wishes":[{"committee":"audit","office":"chair","only_if"
 // Opens a round, seals a list for each of the sample's parties, and returns the round's path.
 pub fn sealed_round(new_round: Str = sample_round) -> Text {
   round = open_round(new_round)
-  for (code, list) in [
-    ("red", copy red_list),
-    ("blue", list_of(["finance chair", "finance deputy", "health deputy"])),
-    ("green", list_of(["health chair", "audit chair", "audit deputy"])),
-  ] {
-    expect whip(round, code).put("{round}/parties/{code}/list", list).status() == 200
-  }
-
+  seal(round, "red", red_list)
+  seal(round, "blue", list_of(["finance chair", "finance deputy", "health deputy"]))
+  seal(round, "green", list_of(["health chair", "audit chair", "audit deputy"]))
   round
+}
+
+pub fn seal(round: Str, code: Str, list: Str) {
+  expect whip(round, code).put("{round}/parties/{code}/list", list).status() == 200
 }
 
 // Opens a round in which Red picks first, and Blue takes whichever chair Red leaves. Red has sealed
@@ -98,3 +97,53 @@ pub const sample_turns: List<Text> = [
   "4 green 3 1 audit chair",
   "5 blue 4 2 health deputy",
 ]
+
+// Runs a round for Red (50 seats, governing), Blue (30) and Green (20), and returns its path. Red
+// gets the finance and health chairs, and Blue the audit chair. The deputies' posts stay vacant.
+pub fn round_of_chairs() -> Text {
+  round = open_round(
+    sample_round
+      .replace(`"seats":3`, `"seats":20`)
+      .replace(`"seats":4`, `"seats":30`)
+      .replace(`"seats":6`, `"seats":50`)
+  )
+  seal(round, "red", list_of(["finance chair", "health chair"]))
+  seal(round, "blue", list_of(["audit chair"]))
+  wait(1h)
+  round
+}
+
+// A request for a follow-up that closes in half an hour. Each option is a member of its JSON.
+pub fn follow_up(options: [Str] = []) -> Text {
+  members = options.map(option => ",{option}").join("")
+  `{"title":"Autumn","closes_at":"` + "{Clock.now() + 30m}\"{members}}"
+}
+
+// Opens a follow-up, and returns its path.
+pub fn follow(round: Str, options: [Str] = []) -> Text {
+  reply = clerk().post("{round}/follow-up", follow_up(options))
+  expect reply.status() == 201
+  "/rounds/{reply.text_at("id")}"
+}
+
+// The status and the code of the refusal to follow a round.
+pub fn refusal_to_follow(round: Str, request: Str) -> Text {
+  reply = clerk().post("{round}/follow-up", request)
+  "{reply.status()} {reply.text_at("error")}"
+}
+
+pub const deputies = list_of(["finance deputy", "health deputy", "audit deputy"])
+
+pub fn seal_for_all(round: Str, list: Str) {
+  for code in ["red", "blue", "green"] { seal(round, code, list) }
+}
+
+pub fn held_in(reply: Reply) -> List<Text> {
+  List.filled_by(reply.int_at("held.size"), at => {
+    ["committee", "office", "party"].map(field => reply.text_at("held.{at}.{field}")).join(" ")
+  })
+}
+
+pub fn totals_in(reply: Reply) -> List<Int> {
+  List.filled_by(reply.int_at("parties.size"), at => reply.int_at("parties.{at}.posts"))
+}

@@ -9,10 +9,18 @@ import ./sealed_list { SealedList }
 import ./terms { Name, Terms }
 import ./wishes { Wish }
 
+// A closed round's picks begin with its held posts, so they are the whole picture.
 pub type Stage = open | withdrawn | closed(List<Pick>)
 
 // One sharing out of posts, as after an election.
-pub data Round { title: Name, closes_at: Moment, terms: Terms, stage: Stage = :open }
+pub data Round {
+  title: Name,
+  closes_at: Moment,
+  terms: Terms,
+  stage: Stage = :open,
+  follows: Text? = none,  // The earlier round's id, if this is a follow-up.
+  held: List<Pick> = [],  // The posts that parties keep from that round.
+}
 
 pub fn Round.is_open_at(self, now: Moment) -> Bool { @stage is :open and now < @closes_at }
 
@@ -22,11 +30,12 @@ pub fn Round.picks(self) -> List<Pick> {
   picks
 }
 
-pub data RoundIndexes { closes: store.Due }
+pub data RoundIndexes { closes: store.Due, follows: store.Index<Text> }
 
 RoundIndexes is store.Indexes<Text, Round> {
   fn add_keys(edit self, _id: Text, round: Round) {
     if round.stage is :open { @closes.add(round.closes_at) }
+    if round.stage is not :withdrawn and round.follows is some(id) { @follows.add_unique(id) }
   }
 }
 
@@ -49,6 +58,12 @@ pub type State {
 pub State is store.Tables
 
 pub const database = saved_state.Database<State>.new()
+
+// Returns the id of the round's follow-up, unless that's withdrawn.
+pub fn State.follow_up_of(self, id: Str) -> Text? {
+  (found, _) = try @rounds.find(it => it.follows, id)
+  found
+}
 
 // Each party's wishes, in the order of the terms. A party that sealed no list has none.
 pub fn State.unseal_lists(self, id: Str, terms: Terms) -> List<List<Wish>> {
@@ -93,6 +108,31 @@ pub State is saved_state.Stored {
     )
     proved require kept_opening
 
+    carries_on = rounds.all_changes(before.rounds, (_, old_round, new_round) => {
+      round = new_round else return true
+      if old_round is not none { return true }
+      id = round.follows else return round.held.is_empty()
+      before.rounds.get(id) is some(earlier)
+        and earlier.stage is :closed(picks)
+        and round.terms.is_same_but_for_seats(earlier.terms)
+        and round.held.all(pick => picks.has(pick))
+    })
+
+    kept_carrying_on = tx.keeps_rule(
+      "a follow-up has a closed round's terms, and posts are held only by their holders there",
+      carries_on,
+    )
+    proved require kept_carrying_on
+
+    is_only_follow_up = rounds.all_changes(before.rounds, (_, old_round, new_round) => {
+      id = new_round?.follows else return true
+      old_round is not none or rounds.count_by(it => it.follows, id) <= 1
+    })
+
+    kept_single =
+      tx.keeps_rule("a round has one follow-up that isn't withdrawn, at most", is_only_follow_up)
+    proved require kept_single
+
     is_fixed = rounds.all_changes(before.rounds, (_, old_round, new_round) => {
       was = old_round else return true
       round = new_round else return false
@@ -108,7 +148,8 @@ pub State is saved_state.Stored {
       :closed(picks) = round.stage else return true
       old_round == new_round
         or (tx.now >= round.closes_at
-          and picks == allocation.allocate(round.terms, [], before.unseal_lists(id, round.terms)))
+          and picks
+            == allocation.allocate(round.terms, round.held, before.unseal_lists(id, round.terms)))
     })
 
     kept_closing = tx.keeps_rule(

@@ -111,3 +111,64 @@ test "a round closes when its time is up, with the picks from its lists, and for
   expect not may_move(:open, made_up, closing_time)
   expect not may_move(made_up, each(:open, :withdrawn, :closed([])), closing_time)
 }
+
+// Round "r" has closed with this pick.
+const first_pick = Pick { party: 1, post: chair(0) }
+
+fn follow_up_at(stage: Stage) -> Round {
+  Round { ..round_at(stage), follows: "r", held: [first_pick] }
+}
+
+fn may_follow(stage: Stage, round: Round) -> Bool {
+  is_allowed(stage, "clerk", in_time, state => state.rounds.put("new", round))
+}
+
+test "only a closed round is followed" {
+  nothing_held = Round { ..follow_up_at(:open), held: [] }
+  expect may_follow(:closed([first_pick]), nothing_held)
+  expect not may_follow(each(:open, :withdrawn), nothing_held)
+  expect not may_follow(:closed([first_pick]), Round { ..nothing_held, follows: "unknown" })
+}
+
+test "a post is held only in a follow-up, and only by the party that had it" {
+  closed = Stage.closed([first_pick])
+  expect may_follow(closed, follow_up_at(:open))
+  expect not may_follow(closed, Round { ..follow_up_at(:open), follows: none })
+  other = each(Pick { ..first_pick, party: 0 }, Pick { ..first_pick, post: chair(1) })
+  expect not may_follow(closed, Round { ..follow_up_at(:open), held: [other] })
+}
+
+test "a follow-up's terms differ only in their seats" {
+  var round = follow_up_at(:open)
+  change = each(0..5)
+  match change {
+    0 => round.terms.parties[0].seats = 0
+    1 => round.terms.parties[1].governing = true
+    2 => round.terms.committees[0].reserved = [:deputy]
+    3 => round.terms.tie_rule = :fewer_seats
+    else => round.terms = sample_terms([6, 4, 1], 2)
+  }
+
+  expect may_follow(:closed([first_pick]), round) == (change == 0)
+}
+
+test "a round is followed again only once its follow-up is withdrawn" {
+  stage = each(Stage.open, :withdrawn, :closed([first_pick]))
+  var before = State {}
+  before.rounds.put("r", round_at(:closed([first_pick])))
+  before.rounds.put("first", follow_up_at(stage))
+  expect allows(before, "clerk", in_time, state => state.rounds.put("new", follow_up_at(:open)))
+    == (stage is :withdrawn)
+}
+
+test "a follow-up keeps its held posts, up to and at its closing" {
+  var before = State {}
+  before.rounds.put("f", follow_up_at(:open))
+  for (round, is_kept) in [
+    (follow_up_at(:closed([first_pick])), true),
+    (follow_up_at(:closed([])), false),
+    (Round { ..follow_up_at(:open), held: [] }, false),
+  ] {
+    expect allows(before, "", closing_time, state => state.rounds.put("f", round)) == is_kept
+  }
+}

@@ -51,6 +51,12 @@ pub fn Terms.has_distinct_codes(self) -> Bool {
     and Set.of(@committees.map(committee => committee.code[..])).size == @committees.size
 }
 
+pub fn Terms.is_same_but_for_seats(self, other: Terms) -> Bool {
+  Terms { ..self, parties: other.parties } == other
+    and @parties.size == other.parties.size
+    and every at, party in other.parties { Party { ..@parties[at], seats: party.seats } == party }
+}
+
 pub fn Terms.find_party(self, code: Str) -> Size? {
   claim if result is some(at) {
     @parties[at].code == code
