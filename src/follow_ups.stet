@@ -5,6 +5,7 @@ import server/http { Created, Reply, Request, Response, Staff }
 import server/verbs { Verbs }
 import ./access
 import ./board { Pick }
+import ./carry_over { NewSeats, Vacated }
 import ./rounds { RoundView }
 import ./state { database, Round, State }
 import ./terms { Name, Office, Post, Terms }
@@ -13,7 +14,12 @@ pub fn add_routes(edit router: http.Router<Text>) {
   router.write("POST /rounds/:id/follow-up", open)
 }
 
-data NewFollowUp is Json { title: Name, closes_at: Moment }
+data NewFollowUp is Json {
+  title: Name,
+  closes_at: Moment,
+  vacate: List<Vacated> = [],
+  seats: List<NewSeats> = [],
+}
 
 fn open(caller: Staff<Text>, request: Request, id: Str, new: NewFollowUp) -> Response {
   database.write(request, caller, (state, tx) => {
@@ -31,12 +37,13 @@ fn store_follow_up(
   now: Moment,
 ) -> RoundView {
   earlier = error.found(state.rounds.get(earlier_id))
-  held = earlier.picks()
+  picks = earlier.picks()
   if state.follow_up_of(earlier_id) is not none {
     fail error.conflict("The round already has a follow-up.", code: "already_followed")
   }
 
-  terms = earlier.terms
+  held = carry_over.still_held(earlier.terms, picks, new.vacate)
+  terms = carry_over.with_seats(earlier.terms, new.seats)
   rounds.check_closing_time(new.closes_at, now)
   if not has_vacancy(terms, held) {
     fail error.conflict("Every post would be held.", code: "nothing_vacant")

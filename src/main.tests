@@ -7,10 +7,10 @@ import server/scenarios {
 }
 import server/two_worlds
 import ./scenes {
-  deputies, follow, follow_up, held_in, refusal_to_follow, round_of_chairs, seal, seal_for_all,
-  totals_in, clerk, finance_list, health_list, list_of, open_round, red_list, replacing,
-  sample_round, sample_turns, sealed_round, server_settings, turns_in, two_party_round,
-  wait_until_closing_in, whip,
+  clerk, deputies, finance_list, follow, follow_up, health_list, held_in, list_of, open_round,
+  red_list, refusal_to_follow, replacing, round_of_chairs, sample_round, sample_turns, seal,
+  seal_for_all, sealed_round, seating, server_settings, totals_in, turns_in, two_party_round,
+  vacating, wait_until_closing_in, whip,
 }
 
 with scenarios
@@ -808,5 +808,113 @@ test "only a closed round with a vacancy and no follow-up can be followed" {
     seal_for_all(second, deputies)
     wait(1h)
     expect refusal_to_follow(second, follow_up()) == "409 nothing_vacant"
+  })
+}
+
+test "a vacated post is shared out by the new seats, and a what-if moves no held post" {
+  with_server(() => {
+    first = round_of_chairs()
+    second = follow(first, [vacating(["health chair"]), seating(["red 39", "blue 41"])])
+    seal_for_all(second, health_list)
+    wait(1h)
+    published = anonymous().get("{second}/result")
+    expect turns_in(published) == ["1 blue 41 2 health chair"]
+    expect totals_in(published) == [1, 2, 0]
+
+    effect = clerk().get("{second}/what-if?from=blue&to=red")
+    expect effect.json_at("changes")
+      == `[{"committee":"health","office":"chair","actual":"blue","would_be":"red"}]`
+    expect turns_in(effect, "result.") == ["1 red 40 2 health chair"]
+    expect effect.json_at("result.turns.0.won_tie_against") == `["blue","green"]`
+
+    expect anonymous().get(first).int_at("terms.parties.0.seats") == 50
+    expect anonymous().get("{first}/result").text_at("committees.1.chair") == "red"
+  })
+}
+
+test "a vacated post's last holder may win it again, or the committee's other post" {
+  with_server(() => {
+    second = follow(round_of_chairs(), [vacating(["health chair", "audit chair", "finance chair"])])
+    expect anonymous().get(second).json_at("held") == "[]"
+    seal(second, "red", list_of(["audit chair", "health chair", "finance deputy"]))
+    wait(1h)
+    expect turns_in(anonymous().get("{second}/result"))
+      == ["1 red 50 1 health chair", "2 red 50 2 finance deputy"]
+  })
+}
+
+test "a follow-up is followed in turn, even after a restart" {
+  with_server(() => {
+    first = round_of_chairs()
+    second = follow(first)
+    seal_for_all(second, deputies)
+    wait(1h)
+    kill()
+    start([])
+    expect refusal_to_follow(first, follow_up()) == "409 already_followed"
+    expect refusal_to_follow(second, follow_up()) == "409 nothing_vacant"
+
+    third = follow(second, [vacating(["finance deputy"]), seating(["red 0"])])
+    expect held_in(anonymous().get(third)) == [
+      "finance chair red",
+      "health chair red",
+      "health deputy blue",
+      "audit chair blue",
+      "audit deputy red",
+    ]
+
+    seal_for_all(third, deputies)
+    wait(1h)
+    published = anonymous().get("{third}/result")
+    expect turns_in(published) == ["1 green 20 1 finance deputy"]
+    expect totals_in(published) == [3, 2, 1]
+  })
+}
+
+test "a refused follow-up names the entry at fault, and changes nothing" {
+  with_server(() => {
+    first = round_of_chairs()
+    (path, before) = ("{first}/follow-up", anonymous().get(first).body)
+    for (option, field) in [
+      (vacating(["finance deputy"]), "vacate[0]"),
+      (vacating(["health chair", "audit chair", "health chair"]), "vacate[2]"),
+      (vacating(["health chair", "sport chair"]), "vacate[1]"),
+      (vacating(["health whip"]), "vacate[0].office"),
+      (seating(["pink 3"]), "seats[0]"),
+      (seating(["red 3", "red 4"]), "seats[1]"),
+      (seating(["red -1"]), "seats[0].seats"),
+      (seating(["blue 1000000", "red 1000001"]), "seats[1].seats"),
+      (seating(["pink 3"]) + "," + vacating(["sport chair"]), "vacate[0]"),
+      (copy `"terms":{}`, "terms"),
+    ] {
+      refused = clerk().post(path, follow_up([option]))
+      expect refused.status() == 400 and refused.text_at("field") == field
+    }
+
+    expect refusal_to_follow(first, overdue(follow_up())) == "400 closes_in_past"
+    expect whip(first, "red").post(path, follow_up()).status() == 403
+    expect anonymous().post(path, follow_up()).status() == 401
+    expect anonymous().get(first).body == before
+    expect anonymous().get("/rounds").int_at("rounds.size") == 1
+  })
+}
+
+fn overdue(request: Str) -> Text { request.replace("2027-03-01", "2027-02-28") }
+
+test "a follow-up with several faults is refused for the first in the published order" {
+  with_server(() => {
+    first = round_of_chairs()
+    second = follow(first)
+    faulty = overdue(follow_up([each(vacating(["sport chair"]), seating(["pink 3"]))]))
+    expect refusal_to_follow("/rounds/unknown", follow_up([seating(["red -1"])])).starts_with("400")
+    expect refusal_to_follow("/rounds/unknown", faulty) == "404 not_found"
+    expect refusal_to_follow(second, faulty) == "409 not_closed"
+    expect refusal_to_follow(first, faulty) == "409 already_followed"
+
+    seal_for_all(second, deputies)
+    wait(1h)
+    expect clerk().post("{second}/follow-up", faulty).text_at("field").ends_with("[0]")
+    expect refusal_to_follow(second, overdue(follow_up())) == "400 closes_in_past"
+    expect refusal_to_follow(second, follow_up([seating(["red 1"])])) == "409 nothing_vacant"
   })
 }

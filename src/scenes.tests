@@ -33,9 +33,11 @@ pub fn whip(round: Str, code: Str) -> TestClient {
 }
 
 // A list of wishes with no conditions, from posts such as "health chair".
-pub fn list_of(posts: [Str]) -> Text {
-  wishes = posts.map(post => `{"committee":"` + post.replace(" ", `","office":"`) + `"}`)
-  `{"wishes":[` + wishes.join(",") + "]}"
+pub fn list_of(posts: [Str]) -> Text { `{"wishes":` + posts_json(posts) + "}" }
+
+fn posts_json(posts: [Str]) -> Text {
+  entries = posts.map(post => `{"committee":"` + post.replace(" ", `","office":"`) + `"}`)
+  "[{entries.join(",")}]"
 }
 
 // The same sealing, which now says what revision it replaces. `revision` is JSON.
@@ -117,6 +119,15 @@ pub fn round_of_chairs() -> Text {
 pub fn follow_up(options: [Str] = []) -> Text {
   members = options.map(option => ",{option}").join("")
   `{"title":"Autumn","closes_at":"` + "{Clock.now() + 30m}\"{members}}"
+}
+
+// The option that gives up posts such as "health chair".
+pub fn vacating(posts: [Str]) -> Text { `"vacate":` + posts_json(posts) }
+
+// The option that gives new counts such as "red 39".
+pub fn seating(counts: [Str]) -> Text {
+  entries = counts.map(count => `{"party":"` + count.replace(" ", `","seats":`) + "}")
+  `"seats":[` + entries.join(",") + "]"
 }
 
 // Opens a follow-up, and returns its path.
