@@ -918,3 +918,109 @@ test "a follow-up with several faults is refused for the first in the published 
     expect refusal_to_follow(second, follow_up([seating(["red 1"])])) == "409 nothing_vacant"
   })
 }
+
+test "of two follow-ups at once just one opens, and once withdrawn it counts for nothing" {
+  with_server(() => {
+    first = round_of_chairs()
+    request = follow_up([vacating(["health chair"]), seating(["red 10"])])
+    replies =
+      simulate(only: [], () => tasks.map_index(2, _ => clerk().post("{first}/follow-up", request)))
+    [opened, refused] = replies.sorted_by(reply => reply.status()) else panic("each has a reply")
+    expect opened.status() == 201
+    expect refused.status() == 409 and refused.text_at("error") == "already_followed"
+
+    withdrawn = "/rounds/{opened.text_at("id")}"
+    expect clerk().post("{withdrawn}/withdraw", "").status() == 204
+    expect not anonymous().get(first).contains("followed_by")
+    expect refusal_to_follow(withdrawn, follow_up()) == "409 not_closed"
+    expect anonymous().get(withdrawn).body == opened.body.replace(`"open"`, `"withdrawn"`)
+
+    afresh = anonymous().get(follow(first))
+    expect afresh.int_at("terms.parties.0.seats") == 50 and held_in(afresh).has("health chair red")
+    expect anonymous().get(first).text_at("followed_by") == afresh.text_at("id")
+  })
+}
+
+test "whatever fails, a follow-up that's retried is opened just once" {
+  set_time_limit(120s)
+  with_server(() => {
+    first = round_of_chairs()
+    (path, request) = ("{first}/follow-up", follow_up([vacating(["health chair"])]))
+    sender = clerk().with_header("idempotency-key", "first")
+    first_try = simulate(() => sender.post(path, request))
+    if first_try.end is :status(201) { expect anonymous().get(first).contains("followed_by") }
+
+    retry = sender.post(path, request)
+    expect retry.status() == 201 and held_in(retry) == ["finance chair red", "audit chair blue"]
+    expect anonymous().get(first).text_at("followed_by") == retry.text_at("id")
+    expect anonymous().get("/rounds").int_at("rounds.size") == 2
+  })
+}
+
+// What happens next to a chain of rounds. A follow-up vacates each post whose bit is set.
+type ChainStep = followed(u8) | withdrawn | closed(Applicant) | restarted
+type Applicant = red | blue | green
+type ChainSteps = List<ChainStep> where it.size <= 12
+
+const all_posts: List<Str> = [
+  "finance chair", "finance deputy", "health chair", "health deputy", "audit chair", "audit deputy",
+]
+
+test "through any chain of follow-ups, a post stays with its party until it's vacated" (
+  steps: ChainSteps,
+) {
+  set_time_limit(120s)
+  with_server(() => {
+    var latest = round_of_chairs(), holders: List<Text?> = ["red", none, "red", none, "blue", none]
+    var pending: (Text, List<Text?>)? = none
+    for step in steps {
+      match step {
+        :followed(bits) => {
+          var held = copy holders, vacate = List<Str>()
+          for at, post in all_posts {
+            if (bits >> at) % 2 == 1 and held[at].take() is not none { vacate.push(post) }
+          }
+
+          if pending is not none {
+            expect refusal_to_follow(latest, follow_up([vacating(vacate)]))
+              == "409 already_followed"
+          } else if held.all(holder => holder is not none) {
+            expect refusal_to_follow(latest, follow_up()) == "409 nothing_vacant"
+          } else {
+            pending = (follow(latest, [vacating(vacate)]), held)
+          }
+        }
+        :withdrawn => if pending.take() is some((round, _)) {
+          expect clerk().post("{round}/withdraw", "").status() == 204
+        }
+        :closed(party) => if pending.take() is some((round, held)) {
+          seal(round, party.name, list_of(all_posts))
+          wait(1h)
+          (latest, holders) = (round, after_asking_for_all(held, party))
+        }
+        :restarted => {
+          power_loss()
+          start([])
+        }
+      }
+
+      expect anonymous().get(latest).contains("followed_by") == (pending is not none)
+      table = anonymous().get("{latest}/result")
+      for at, holder in holders {
+        expect table.json_at("committees.{at / 2}.{if at % 2 == 0 { "chair" } else { "deputy" }}")
+          == (holder.map(code => "\"{code}\"") else "null")
+      }
+    }
+  })
+}
+
+// The only applicant gets a vacant post in each committee where it has none, if it may have one.
+fn after_asking_for_all(held: [Text?], party: Applicant) -> List<Text?> {
+  var holders = copy held
+  for at, post in all_posts {
+    is_barred = holders[at ^ 1] == party.name or (party is :red and post == "audit chair")
+    if holders[at] is none and not is_barred { holders[at] = party.name }
+  }
+
+  holders
+}

@@ -1,5 +1,5 @@
 // Runs the built server on the largest round that the limits allow, with lists that make closing as
-// slow as it can be, and kills it before the round closes.
+// slow as it can be, and kills it before the round closes. Then it follows that round.
 import exec
 import json
 import settings
@@ -69,6 +69,51 @@ fn list_of(party: Int) -> Text {
   "\{\"wishes\":{list}}"
 }
 
+// Opens a follow-up that vacates the first so many posts and names every party, and returns its id.
+fn follow(staff: web.Client, id: Str, vacated: Size, closes_at: Moment) -> Text {
+  seats = objects(parties, at => "\"party\":\"{code(at)}\",\"seats\":1000000")
+  request = "\{\"title\":\"Next\",\"closes_at\":\"{closes_at}\","
+    + "\"vacate\":{objects(vacated, post)},\"seats\":{seats}}"
+  reply = json.parse(staff.post("/rounds/{id}/follow-up", :bytes("application/json", request)).body)
+  if reply.at("held").items().count() != 2 * committees - vacated {
+    panic("the wrong posts are held")
+  }
+
+  reply.at("id").text()
+}
+
+fn seal(staff: web.Client, id: Str, party: Int, list: Str) {
+  issued = staff.post("/rounds/{id}/parties/{code(party)}/key", :empty)
+  sealing = web.Request { method: "PUT", body: :bytes("application/json", list) }
+  _ = client(json.parse(issued.body).at("key").text())
+    .request("/rounds/{id}/parties/{code(party)}/list", sealing)
+}
+
+fn wait_until_closed(staff: web.Client, id: Str, closes_at: Moment) {
+  while json.parse(staff.get("/rounds/{id}").body).at("status").text() != "closed" {
+    if Clock.now() > closes_at + 20s { panic("the round didn't close") }
+    _ = tasks.sleep(100ms)
+  }
+
+  Console.print("closed {Clock.now() - closes_at} after the closing time")
+}
+
+// The round has every post filled. First all of them are vacated, and then just one.
+fn check_follow_ups(staff: web.Client, id: Str) {
+  withdrawn = follow(staff, id, 2 * committees, Clock.now() + 1h)
+  _ = staff.post("/rounds/{withdrawn}/withdraw", :empty)
+
+  closes_at = Clock.now() + 5s
+  next = follow(staff, id, 1, closes_at)
+  for party in 0..2 { seal(staff, next, party, "\{\"wishes\":{objects(1, post)}}") }
+  wait_until_closed(staff, next, closes_at)
+  published = json.parse(staff.get("/rounds/{next}/result").body)
+  if published.at("turns").items().count() != 1
+      or published.at("turns").item(0).at("divisor").int() != committees {
+    panic("the held posts didn't count")
+  }
+}
+
 fn main() {
   var server = start()
   staff = client(staff_token)
@@ -77,21 +122,12 @@ fn main() {
   id = json.parse(staff.post("/rounds", :bytes("application/json", new_round)).body).at("id").text()
 
   for party in 0..parties {
-    issued = staff.post("/rounds/{id}/parties/{code(party)}/key", :empty)
-    list = `{"replaces":0,` + list_of(party).trim_prefix(`{`)
-    sealing = web.Request { method: "PUT", body: :bytes("application/json", list) }
-    _ = client(json.parse(issued.body).at("key").text())
-      .request("/rounds/{id}/parties/{code(party)}/list", sealing)
+    seal(staff, id, party, `{"replaces":0,` + list_of(party).trim_prefix(`{`))
   }
 
   _ = exec.stop(server, :kill, 0s)
   server = start()
-  while json.parse(staff.get("/rounds/{id}").body).at("status").text() != "closed" {
-    if Clock.now() > closes_at + 20s { panic("the round didn't close") }
-    _ = tasks.sleep(100ms)
-  }
-
-  Console.print("closed {Clock.now() - closes_at} after the closing time")
+  wait_until_closed(staff, id, closes_at)
   published = json.parse(staff.get("/rounds/{id}/result").body)
   last_turn = published.at("turns").item(2 * committees - 1)
   if last_turn.at("party").text() != code(1) or last_turn.at("divisor").int() != committees {
@@ -108,5 +144,6 @@ fn main() {
     panic("a list has changed")
   }
 
+  check_follow_ups(staff, id)
   if exec.stop(server, :term, 10s) is not :exited(0) { panic("the server didn't stop cleanly") }
 }
