@@ -24,11 +24,17 @@ pub spec fn is_left(terms: Terms, picks: [Pick], vacate: [Vacated], held: [Pick]
 
 // Fails with 400, and the entry's path, unless all of these posts can be vacated.
 pub fn still_held(terms: Terms, picks: [Pick], vacate: [Vacated]) -> List<Pick> {
-  claim if terms.is_unambiguous() { succeeds == can_vacate(terms, picks, vacate) }
-  claim if terms.is_unambiguous() and succeeds { is_left(terms, picks, vacate, result) }
+  require terms.has_distinct_codes()
+
+  claim succeeds == can_vacate(terms, picks, vacate)
+  claim if succeeds { is_left(terms, picks, vacate, result) }
 
   var posts = List<Post>()
   for at, entry in vacate {
+    invariant every post: Post {
+      posts.has(post) == vacate[..at].any(done => done.names(terms, post))
+    }
+
     path = "vacate[{at}]"
     committee = error.check_field(
       path,
@@ -62,9 +68,10 @@ pub spec fn is_reseated(terms: Terms, seats: [NewSeats], reseated: Terms) -> Boo
 
 // Fails with 400, and the entry's path, if a party is unknown or repeated.
 pub fn with_seats(terms: Terms, seats: [NewSeats]) -> Terms {
+  require terms.has_distinct_codes()
+
   claim succeeds == can_reseat(terms, seats)
-  claim if succeeds { result.is_same_but_for_seats(terms) }
-  claim if terms.is_unambiguous() and succeeds { is_reseated(terms, seats, result) }
+  claim if succeeds { is_reseated(terms, seats, result) }
 
   var reseated = copy terms
   for at, entry in seats {

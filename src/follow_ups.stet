@@ -4,7 +4,7 @@ import json { Json }
 import server/http { Created, Reply, Request, Response, Staff }
 import server/verbs { Verbs }
 import ./access
-import ./board { Pick }
+import ./board { is_gone, Pick }
 import ./carry_over { NewSeats, Vacated }
 import ./rounds { RoundView }
 import ./state { database, Round, State }
@@ -36,7 +36,35 @@ fn store_follow_up(
   new: NewFollowUp,
   now: Moment,
 ) -> RoundView {
+  // A sound follow-up is always accepted, and no other is.
+  claim if (old state).rounds.row(earlier_id) is some(earlier) and earlier.stage is :closed(picks) {
+    succeeds
+      == ((old state).follow_up_of(earlier_id) is none
+        and carry_over.still_held(earlier.terms, picks, new.vacate) returns held
+        and carry_over.can_reseat(earlier.terms, new.seats)
+        and now < new.closes_at
+        and has_vacancy(earlier.terms, held))
+  } else {
+    fails
+  }
+
+  claim if fails { identical(state, old state) }
+
+  // It's stored as staff sent it, with every post that they didn't vacate. No other round changes.
+  claim if succeeds {
+    state.rounds.differs_only_at((old state).rounds, id)
+      and (old state).rounds.row(earlier_id) is some(earlier)
+      and earlier.stage is :closed(picks)
+      and state.rounds.row(id) is some(round)
+      and round.title == new.title
+      and round.closes_at == new.closes_at
+      and round.follows == earlier_id
+      and carry_over.is_left(earlier.terms, picks, new.vacate, round.held)
+      and carry_over.is_reseated(earlier.terms, new.seats, round.terms)
+  }
+
   earlier = error.found(state.rounds.get(earlier_id))
+  if not earlier.terms.has_distinct_codes() { panic("every round is opened with distinct codes") }
   picks = earlier.picks()
   if state.follow_up_of(earlier_id) is not none {
     fail error.conflict("The round already has a follow-up.", code: "already_followed")
@@ -55,6 +83,10 @@ fn store_follow_up(
 }
 
 fn has_vacancy(terms: Terms, held: [Pick]) -> Bool {
+  claim result == any post: Post {
+    post.committee < terms.committees.size and not is_gone(held, post)
+  }
+
   any committee in 0..terms.committees.size {
     Office.all.any(office => held.all(pick => pick.post != Post { committee, office }))
   }

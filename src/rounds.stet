@@ -4,6 +4,7 @@ import json { Json }
 import server/http { Anyone, Created, Reply, Request, Response, Staff }
 import server/verbs { Verbs }
 import ./access
+import ./board { Pick }
 import ./state { database, Round, State }
 import ./terms { Name, Office, Terms }
 
@@ -26,8 +27,23 @@ fn status_of(round: Round) -> Status {
 
 data HeldPost { committee: Text, office: Office, party: Text }
 
+// Whether each held post is shown with its party, and no other post is.
+spec fn shows_held(shown: [HeldPost], round: Round) -> Bool {
+  shown.size == round.held.size
+    and round.held.all(pick => shown.any(entry => entry.names(round.terms, pick)))
+    and shown.all(entry => round.held.any(pick => entry.names(round.terms, pick)))
+}
+
+spec fn HeldPost.names(self, terms: Terms, pick: Pick) -> Bool {
+  terms.committees.get(pick.post.committee)?.code == @committee
+    and pick.post.office == @office
+    and terms.parties.get(pick.party)?.code == @party
+}
+
 // In the committees' order, with a chair before its deputy.
 fn held_posts(round: Round) -> List<HeldPost> {
+  claim shows_held(result, round)
+
   round.held.sorted_by(pick => (pick.post.committee, Int(pick.post.office))).map(pick => HeldPost {
     committee: round.terms.committees[pick.post.committee].code,
     office: pick.post.office,
@@ -129,6 +145,23 @@ pub fn view_of(state: State, id: Str) -> RoundView {
     succeeds and result.terms == round.terms and result.closes_at == round.closes_at
   } else {
     fails
+  }
+
+  // A follow-up shows the round that it follows and its held posts, and no other round shows any.
+  claim if succeeds and state.rounds.row(id) is some(round) {
+    result.follows == round.follows
+      and if result.held is some(shown) {
+        round.follows is not none and shows_held(shown, round)
+      } else {
+        round.follows is none
+      }
+  }
+
+  // `followed_by` is a follow-up of this round that isn't withdrawn, if there is one.
+  claim if succeeds {
+    every other: Text {
+      (result.followed_by == other) == state.is_followed_by(id, other)
+    }
   }
 
   view(state, id, error.found(state.rounds.get(id)))

@@ -59,8 +59,14 @@ pub State is store.Tables
 
 pub const database = saved_state.Database<State>.new()
 
+pub spec fn State.is_followed_by(self, id: Str, other: Str) -> Bool {
+  @rounds.row(other) is some(round) and round.follows == id and round.stage is not :withdrawn
+}
+
 // Returns the id of the round's follow-up, unless that's withdrawn.
 pub fn State.follow_up_of(self, id: Str) -> Text? {
+  claim every other: Text { (result == other) == @is_followed_by(id, other) }
+
   (found, _) = try @rounds.find(it => it.follows, id)
   found
 }
@@ -81,6 +87,18 @@ pub fn State.unseal_lists(self, id: Str, terms: Terms) -> List<List<Wish>> {
     party => @lists.read((id, party), list => list.unseal()) else [],
   )
 }
+
+// What's true of every round, however long its chain of follow-ups.
+spec fn State.is_valid(self) -> Bool {
+  every id: Text {
+    if @rounds.row(id) is some(round) {
+      allocation.is_lawful(round.terms, round.held)
+        and if round.stage is :closed(picks) { allocation.is_lawful(round.terms, picks) }
+    }
+  }
+}
+
+pub proof fn new_state_is_valid() { claim State {}.is_valid() }
 
 pub State is saved_state.Stored {
   // A key may be replaced while a request that used it is still running.
@@ -192,5 +210,9 @@ pub State is saved_state.Stored {
 
     kept_stamped = tx.keeps_rule("each change to a list shows on its receipt", is_stamped)
     proved require kept_stamped
+
+    if not tx.skips_proof {
+      proved require if before.is_valid() { after.is_valid() }
+    }
   }
 }
