@@ -38,4 +38,5 @@ None.
 - A party's revision carries on when its key is replaced.
 - A follow-up in which no post is held shows `held` as `[]`. A withdrawn one still shows its `follows`, its `held` and its seats.
 - The `field` for a bad entry in `vacate` or `seats` is the whole entry, such as `vacate[1]`. It's the first bad one, with `vacate` before `seats`, and of a repeated pair it's the later.
+- A `vacate` or `seats` that is null gets 400, like any list that is null.
 - `nothing_vacant` asks only whether every post would be held. A follow-up opens even if no party could take what's vacant.

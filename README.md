@@ -47,6 +47,41 @@ curl -s "$url/rounds/$id/what-if?from=red&to=blue" -H "$staff"
 
 Red gets finance, and Blue gets health and then audit, which Red may not have. Had one member gone from Red to Blue, finance and health would be the other way round.
 
+## Filling vacant posts
+
+A *follow-up* carries on from a closed round, and shares out only the posts that nobody holds. In the same shell, this follows the round above, after Blue's health chair has resigned and two of its members have joined Red:
+
+```sh
+next=$(curl -s $url/rounds/$id/follow-up -H "$staff" --json '{
+  "title": "After a resignation", "closes_at": "'$(date -u -d '10 seconds' +%FT%TZ)'",
+  "vacate": [{"committee": "health", "office": "chair"}],
+  "seats": [{"party": "red", "seats": 53}, {"party": "blue", "seats": 48}]}' | cut -d'"' -f4)
+curl -s $url/rounds/$next
+
+for party in red blue; do
+  key=$(curl -s -X POST $url/rounds/$next/parties/$party/key -H "$staff" | cut -d'"' -f4)
+  curl -s -X PUT $url/rounds/$next/parties/$party/list -H "authorization: Bearer $key" --json '{
+    "replaces": 0,
+    "wishes": [
+      {"committee": "health", "office": "chair"},
+      {"committee": "finance", "office": "deputy"}]}'
+done
+
+sleep 11
+curl -s $url/rounds/$next/result
+```
+
+Red still holds the finance chair and Blue the audit chair, so each starts with a divisor of 2. Red gets the health chair, and Blue the finance deputy's post.
+
+- `vacate` and `seats` are optional. The terms are the earlier round's, with the new seats. Keys, lists and receipts aren't carried over.
+- A follow-up shows `follows`, the earlier round's id, and `held`, the posts that it leaves with their parties. The earlier round shows `followed_by`, and is otherwise as it was.
+- A **held** post counts as if its party had picked it: in the divisor, in conditions, and in barring the party from the committee's other post. A party with no seats keeps it. A vacated post counts for nobody.
+- The result's `turns` are just the new picks, but its table and totals include the held posts. A what-if replays only the new picks.
+- A round has one follow-up, which can be followed in turn once it has closed. To correct one, withdraw it and follow the earlier round afresh.
+- After sign-in and malformed input, the refusals are, in order: 404; 409 `not_closed`; 409 `already_followed`; 400 with the entry as its `field`, for an unknown or repeated party or post, or a post that nobody holds; 400 `closes_in_past`; and 409 `nothing_vacant`.
+
+Rounds that an earlier release stored can be followed. Once a follow-up has been opened, those releases won't start on the data.
+
 ## The API
 
 | Route | Who | What it does |
@@ -54,6 +89,7 @@ Red gets finance, and Blue gets health and then audit, which Red may not have. H
 | `POST /rounds` | Staff | Opens a round, and publishes its terms |
 | `GET /rounds?from=&limit=` | Anyone | Lists rounds, newest first. Pass a page's `next` as `from` |
 | `GET /rounds/:id` | Anyone | Shows the terms, and the status: `open`, `closed` or `withdrawn` |
+| `POST /rounds/:id/follow-up` | Staff | Opens a round that carries on from this closed one |
 | `POST /rounds/:id/withdraw` | Staff | Calls off a round before its closing time |
 | `POST /rounds/:id/parties/:code/key` | Staff | Issues a party's key, shown once, and ends its earlier one |
 | `PUT /rounds/:id/parties/:code/list` | That party | Seals its list, or replaces it, until the closing time |
@@ -84,34 +120,38 @@ Don't leave sealing to the last second. While a very large round closes, other w
 
 ## What's proved, and what isn't
 
-The picking, for all terms and lists (src/allocation.stet):
+The picking, for all terms and lists, and any held posts that keep the rules (src/allocation.stet):
+- Each held post stays with its party, and counts as a pick that has been made.
 - Each turn goes to the party with the highest exact quotient, of those with seats and a wish that can be granted, and the tie rule settles every tie.
 - That party gets the first such wish on its list. The picking ends, and only when no party can pick.
-- No post is given twice, no party has both posts of a committee, and no governing party has a reserved post.
+- No post is given twice, no party has both posts of a committee, and no governing party has a reserved post. That's true of the held posts and the new picks together.
 
 The saved data, for every route and job (`State.rules`, which also checks each change as it's made):
 - Only staff open a round, withdraw one or issue a key. A round starts out open, with distinct codes, and is opened or withdrawn only before its closing time.
-- A round is saved as closed only once its time is up, with just the picks from its lists. Its terms never change, and a closing or a withdrawal is final.
+- A round is saved as closed only once its time is up, with just its held posts and the picks from its lists. Its terms and held posts never change, and a closing or a withdrawal is final.
+- A follow-up follows a closed round, and has its terms apart from seats. A post is held only by the party that had it there. No round has two follow-ups that aren't withdrawn.
+- However long a chain of follow-ups is, its held posts keep the rules, as the picking needs. Each closing checks that too.
 - A caller who is signed in as a party can't act as staff, for a rival or in another round, and a staff token seals no list.
 - A list is changed only by a caller who is signed in as its party, before the closing time of an open round. Each change records its time and adds one to the revision, and no list is removed.
 
-What's taken in (`store_round` and `store_list`):
+What's taken in (`store_round`, `store_follow_up` and `store_list`):
 - A round with distinct codes and a closing time to come is accepted, and stored as it was sent.
+- A follow-up is accepted just when none of its refusals applies. It holds every post of the earlier result that staff didn't vacate, has the seats that they sent, and changes no other round. A refusal changes nothing.
 - A party's list is accepted if it's in time, names only the round's committees and parties, and has no `replaces` or the current revision. The stored wishes are the ones that it wrote, in its order and with all of their conditions, and are the ones shown after closing.
 - Any other list is refused, and changes nothing. So once a list with `replaces` is sealed, a late copy of it can't undo the party's next one. No other route or job makes a sealed list.
 
 What's shown:
-- A round's terms and closing time, and the receipts, are the stored ones.
-- Each turn shows its pick and its quotient, and names just the parties that were ahead and those that lost a tie under the round's rule. No party is said to have passed while it could pick.
-- The `committees` table and the parties' totals agree with the picks and with each other. The table never shows one party in both posts of a committee, or a governing party in a reserved post (src/promises.stet).
-- A what-if replays the sealed lists with just the one seat moved. Its `changes` has each chair and deputy's post that would change hands, and no other.
+- A round's terms, closing time, `follows` and `held`, and the receipts, are the stored ones. Its `followed_by` is its follow-up that isn't withdrawn, if it has one.
+- The turns are just the new picks, numbered from 1. Each shows its pick and its quotient, and names just the parties that were ahead and those that lost a tie under the round's rule. No party is said to have passed while it could pick.
+- The `committees` table and the parties' totals agree with the held posts, the new picks and each other. The table never shows one party in both posts of a committee, or a governing party in a reserved post (src/promises.stet).
+- A what-if replays the sealed lists from the same held posts, with just the one seat moved. Its `changes` has each chair and deputy's post that would change hands, and no other.
 
 What's kept secret (src/privacy.stet, src/main.stet and package.stet):
 - Given the saved picks and the receipts, no reply or refusal to a GET, or to sealing a list, depends on a stored list's wishes. The exception is a reply to staff or the list's own party, once its round has closed.
 - Wishes are unsealed only by the closing job, the rule that checks it, and two readers that answer only once the round has closed.
 - None of the service's own code can write to the log, except by a panic's message.
 
-**Where the proofs stop.** They trust the toolchain's store and the machine's clock, and say nothing of a call that panics. Those about what's taken in, shown and kept secret cover the function that each handler calls, from the parsed request to the reply's record. The secrecy proof leaves out timing, the library's log lines, and the replies to staff's three writes.
+**Where the proofs stop.** They trust the toolchain's store and the machine's clock, and say nothing of a call that panics. Those about what's taken in, shown and kept secret cover the function that each handler calls, from the parsed request to the reply's record. The secrecy proof leaves out timing, the library's log lines, and the replies to staff's four writes.
 
 **Only tested:**
 - Signing in, which party a key is issued for, ending a replaced key, and who may use each route.
@@ -119,7 +159,8 @@ What's kept secret (src/privacy.stet, src/main.stet and package.stet):
 - That a valid withdrawal, key request or read of a list succeeds, and that a round does close on time and survives crashes, disk faults and races.
 - That staff's writes give no list away, and that sealing ignores an `idempotency-key`.
 - That the audit line for a key names its party, and that the key isn't logged.
-- Which refusal a list gets, and the revision in `stale_revision`'s message.
+- Which refusal a list or a follow-up gets, its `field`, and the revision in `stale_revision`'s message.
+- The order of `held`, and the reply to opening a round or a follow-up.
 
 The sequence is also compared with a separate model, and test/largest_round.stet runs the built server at its limits.
 
