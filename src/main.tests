@@ -970,6 +970,22 @@ test "through any chain of follow-ups, a post stays with its party until it's va
   steps: ChainSteps,
 ) {
   set_time_limit(120s)
+  check_chain(steps)
+}
+
+// Generated chains seldom fill every post.
+test "a chain that fills every post goes on only when one is vacated" {
+  check_chain([
+    :followed(0),
+    :closed(:green),
+    :followed(0),
+    :followed(1),
+    :closed(:blue),
+    :followed(0),
+  ])
+}
+
+fn check_chain(steps: [ChainStep]) {
   with_server(() => {
     var latest = round_of_chairs(), holders: List<Text?> = ["red", none, "red", none, "blue", none]
     var pending: (Text, List<Text?>)? = none
