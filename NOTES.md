@@ -1,7 +1,7 @@
 # Notes
 
 ## Open questions
-None.
+- **What should happen when a party joins the government while it holds a reserved post?** The ticket on `sides` doesn't say. Keeping the post would break rules 4 and 14, and taking it away unasked would break rule 12. So for now the follow-up is refused, unless it also vacates that post. If such a party should serve out its term, or lose the post automatically, one of those rules has to change.
 
 ## Rules that must always hold
 1. A turn goes to the party with the highest seats / (posts so far + 1), of those whose lists ask for something that they can have. Fractions are compared exactly, and only the published rule settles a tie.
@@ -16,8 +16,10 @@ None.
 10. A list that says which revision it replaces never replaces any other, so it's sealed at most once, however often and however late it arrives.
 11. The audit line for issuing a key names the clerk, the round and the party, and never the key.
 12. A held post stays with its party, through any number of follow-ups and in any what-if, until staff vacate it.
-13. Only a closed round is followed, and it never has two follow-ups that aren't withdrawn, so no post has two holders. A follow-up has the earlier round's terms, apart from seats.
+13. Only a closed round is followed, and it never has two follow-ups that aren't withdrawn, so no post has two holders. A follow-up has the earlier round's terms, apart from seats and sides.
 14. In a follow-up, a held post counts as if its party had picked it. So rules 1 to 4 and 9 hold of the held posts and the new picks together, though only the new picks are turns, or need a wish.
+15. A party's side changes only when staff say so, and then lasts through later follow-ups until they change it again.
+16. A change of sides never alters an earlier round's terms, result or what-if.
 
 ## Other rules
 - Staff are trusted with the keys. The receipts and the audit lines are the check on them.
@@ -36,7 +38,8 @@ None.
 - Every other refusal of a list comes before `stale_revision`, which is the same whether or not the wishes match the sealed ones.
 - A `replaces` that's null, has an exponent or is over 2^63 - 1 gets 400, like one that's negative or isn't a whole number.
 - A party's revision carries on when its key is replaced.
-- A follow-up in which no post is held shows `held` as `[]`. A withdrawn one still shows its `follows`, its `held` and its seats.
-- The `field` for a bad entry in `vacate` or `seats` is the whole entry, such as `vacate[1]`. It's the first bad one, with `vacate` before `seats`, and of a repeated pair it's the later.
-- A `vacate` or `seats` that is null gets 400, like any list that is null.
+- A follow-up in which no post is held shows `held` as `[]`. A withdrawn one still shows its `follows`, its `held`, its seats and its sides.
+- The `field` for a bad entry in `vacate`, `seats` or `sides` is the whole entry, such as `vacate[1]`. It's the first bad one, with the lists in that order, and of a repeated pair it's the later.
+- A `vacate`, `seats` or `sides` that is null gets 400, like any list that is null.
 - `nothing_vacant` asks only whether every post would be held. A follow-up opens even if no party could take what's vacant.
+- The refusal for a governing party that would hold a reserved post comes after every other. It's a 400, whose `field` is the first such party's entry in `sides`.
