@@ -60,9 +60,10 @@ pub spec fn can_reseat(terms: Terms, seats: [NewSeats]) -> Bool {
 
 // Whether each party that's named has its new seats, and all else is as it was.
 pub spec fn is_reseated(terms: Terms, seats: [NewSeats], reseated: Terms) -> Bool {
-  reseated.is_same_but_for_seats(terms) and every at, party in terms.parties {
-    reseated.parties[at].seats
-      == (seats.first_where(entry => entry.party == party.code)?.seats else party.seats)
+  reseated.is_same_but_for_seats_and_sides(terms) and every at, party in terms.parties {
+    reseated.parties[at].governing == party.governing
+      and reseated.parties[at].seats
+        == (seats.first_where(entry => entry.party == party.code)?.seats else party.seats)
   }
 }
 

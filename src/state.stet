@@ -132,7 +132,7 @@ pub State is saved_state.Stored {
       id = round.follows else return round.held.is_empty()
       before.rounds.get(id) is some(earlier)
         and earlier.stage is :closed(picks)
-        and round.terms.is_same_but_for_seats(earlier.terms)
+        and round.terms.is_same_but_for_seats_and_sides(earlier.terms)
         and round.held.all(pick => picks.has(pick))
     })
 
@@ -141,6 +141,21 @@ pub State is saved_state.Stored {
       carries_on,
     )
     proved require kept_carrying_on
+
+    // Those that governed already have no reserved post to hold.
+    joins_lawfully = rounds.all_changes(before.rounds, (_, old_round, new_round) => {
+      round = new_round else return true
+      if old_round is not none { return true }
+      earlier = before.rounds.get(round.follows else return true) else return false
+      round.held.all(pick => {
+        has_joined = round.terms.governs(pick.party) and not earlier.terms.governs(pick.party)
+        not (has_joined and round.terms.is_reserved(pick.post))
+      })
+    })
+
+    kept_reserved =
+      tx.keeps_rule("no party takes a reserved post with it into the government", joins_lawfully)
+    proved require kept_reserved
 
     is_only_follow_up = rounds.all_changes(before.rounds, (_, old_round, new_round) => {
       id = new_round?.follows else return true

@@ -138,18 +138,30 @@ test "a post is held only in a follow-up, and only by the party that had it" {
   expect not may_follow(closed, Round { ..follow_up_at(:open), held: [other] })
 }
 
-test "a follow-up's terms differ only in their seats" {
+test "a follow-up's terms differ only in their seats and sides" {
   var round = follow_up_at(:open)
-  change = each(0..5)
+  change = each(0..8)
   match change {
     0 => round.terms.parties[0].seats = 0
     1 => round.terms.parties[1].governing = true
-    2 => round.terms.committees[0].reserved = [:deputy]
-    3 => round.terms.tie_rule = :fewer_seats
+    2 => round.terms.parties[0].governing = false
+    3 => round.terms.parties[1].name = "Renamed"
+    4 => round.terms.parties[1].code = "renamed"
+    5 => round.terms.committees[0].reserved = [:deputy]
+    6 => round.terms.tie_rule = :fewer_seats
     else => round.terms = sample_terms([6, 4, 1], 2)
   }
 
-  expect may_follow(:closed([first_pick]), round) == (change == 0)
+  expect may_follow(:closed([first_pick]), round) == (change <= 2)
+}
+
+test "no party takes a reserved post with it into the government" {
+  picks = [first_pick, Pick { party: 1, post: chair(1) }]
+  (joins, keeps_reserved) = (each(false, true), each(false, true))
+  var round = follow_up_at(:open)
+  round.terms.parties[1].governing = joins
+  if keeps_reserved { round.held = copy picks }
+  expect may_follow(:closed(copy picks), round) == not (joins and keeps_reserved)
 }
 
 test "a round is followed again only once its follow-up is withdrawn" {

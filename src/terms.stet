@@ -51,10 +51,18 @@ pub fn Terms.has_distinct_codes(self) -> Bool {
     and Set.of(@committees.map(committee => committee.code[..])).size == @committees.size
 }
 
-pub fn Terms.is_same_but_for_seats(self, other: Terms) -> Bool {
+pub fn Terms.is_same_but_for_seats_and_sides(self, other: Terms) -> Bool {
   Terms { ..self, parties: other.parties } == other
     and @parties.size == other.parties.size
-    and every at, party in other.parties { Party { ..@parties[at], seats: party.seats } == party }
+    and every at, party in other.parties {
+      Party { ..@parties[at], seats: party.seats, governing: party.governing } == party
+    }
+}
+
+pub fn Terms.governs(self, party: Size) -> Bool { @parties.get(party)?.governing == true }
+
+pub fn Terms.is_reserved(self, post: Post) -> Bool {
+  @committees.get(post.committee) is some(committee) and committee.reserved.has(post.office)
 }
 
 pub fn Terms.find_party(self, code: Str) -> Size? {
