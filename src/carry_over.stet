@@ -5,6 +5,7 @@ import ./terms { Code, Office, Post, Seats, Terms }
 
 pub data Vacated { committee: Code, office: Office }
 pub data NewSeats { party: Code, seats: Seats }
+pub data NewSide { party: Code, governing: Bool }
 
 pub spec fn Vacated.names(self, terms: Terms, post: Post) -> Bool {
   terms.committees.get(post.committee)?.code == @committee and post.office == @office
@@ -58,32 +59,80 @@ pub spec fn can_reseat(terms: Terms, seats: [NewSeats]) -> Bool {
   }
 }
 
-// Whether each party that's named has its new seats, and all else is as it was.
-pub spec fn is_reseated(terms: Terms, seats: [NewSeats], reseated: Terms) -> Bool {
-  reseated.is_same_but_for_seats_and_sides(terms) and every at, party in terms.parties {
-    reseated.parties[at].governing == party.governing
-      and reseated.parties[at].seats
-        == (seats.first_where(entry => entry.party == party.code)?.seats else party.seats)
+// The same, for changes of side.
+pub spec fn can_change_sides(terms: Terms, sides: [NewSide]) -> Bool {
+  every at, entry in sides {
+    sides[..at].all(earlier => earlier.party != entry.party)
+      and terms.parties.any(party => party.code == entry.party)
   }
 }
 
-// Fails with 400, and the entry's path, if a party is unknown or repeated.
-pub fn with_seats(terms: Terms, seats: [NewSeats]) -> Terms {
+// Whether each party that's named has its new seats or side, and all else is as it was.
+pub spec fn is_updated(terms: Terms, seats: [NewSeats], sides: [NewSide], updated: Terms) -> Bool {
+  updated.is_same_but_for_seats_and_sides(terms) and every at, party in terms.parties {
+    updated.parties[at].seats
+        == (seats.first_where(entry => entry.party == party.code)?.seats else party.seats)
+      and updated.parties[at].governing
+        == (sides.first_where(entry => entry.party == party.code)?.governing else party.governing)
+  }
+}
+
+// Fails with 400, and the entry's path, if a party is unknown, or is repeated in either list.
+pub fn update_terms(terms: Terms, seats: [NewSeats], sides: [NewSide]) -> Terms {
   require terms.has_distinct_codes()
 
-  claim succeeds == can_reseat(terms, seats)
-  claim if succeeds { is_reseated(terms, seats, result) }
+  claim succeeds == (can_reseat(terms, seats) and can_change_sides(terms, sides))
+  claim if succeeds { is_updated(terms, seats, sides, result) }
 
-  var reseated = copy terms
+  var updated = copy terms
   for at, entry in seats {
-    path = "seats[{at}]"
-    party =
-      error.check_field(path, terms.find_party(entry.party), "doesn't name a party of this round")
-    check_entry(path, seats[..at].all(earlier => earlier.party != entry.party), "repeats a party")
-    reseated.parties[party].seats = entry.seats
+    is_first = seats[..at].all(earlier => earlier.party != entry.party)
+    party = check_party(terms, "seats[{at}]", entry.party, is_first)
+    updated.parties[party].seats = entry.seats
   }
 
-  reseated
+  for at, entry in sides {
+    is_first = sides[..at].all(earlier => earlier.party != entry.party)
+    party = check_party(terms, "sides[{at}]", entry.party, is_first)
+    updated.parties[party].governing = entry.governing
+  }
+
+  updated
+}
+
+// Returns the position of the party that the entry at `path` names.
+fn check_party(terms: Terms, path: Str, code: Str, is_first: Bool) -> Size {
+  party = error.check_field(path, terms.find_party(code), "doesn't name a party of this round")
+  check_entry(path, is_first, "repeats a party")
+  party
+}
+
+// Whether a party that `sides` puts in the government holds a post that's reserved.
+pub spec fn takes_reserved_post(terms: Terms, held: [Pick], sides: [NewSide]) -> Bool {
+  any pick in held {
+    terms.parties.get(pick.party) is some(party)
+      and sides.has(NewSide { party: party.code, governing: true })
+      and terms.committees.get(pick.post.committee) is some(committee)
+      and committee.reserved.has(pick.post.office)
+  }
+}
+
+// A governing party can't keep a reserved post, and only staff can take a post away. So this fails
+// with 400, and the entry's path, until they vacate it.
+pub fn check_reserved_posts(terms: Terms, held: [Pick], sides: [NewSide]) {
+  claim fails == takes_reserved_post(terms, held, sides)
+
+  for at, entry in sides {
+    has_reserved_post = held.any(pick => {
+      terms.parties.get(pick.party)?.code == entry.party and terms.is_reserved(pick.post)
+    })
+
+    check_entry(
+      "sides[{at}]",
+      not (entry.governing and has_reserved_post),
+      "can't govern until its posts that are reserved for the opposition are vacated",
+    )
+  }
 }
 
 fn check_entry(path: Str, is_sound: Bool, message: Literal) {

@@ -5,7 +5,7 @@ import server/http { Created, Reply, Request, Response, Staff }
 import server/verbs { Verbs }
 import ./access
 import ./board { is_gone, Pick }
-import ./carry_over { NewSeats, Vacated }
+import ./carry_over { NewSeats, NewSide, Vacated }
 import ./rounds { RoundView }
 import ./state { database, Round, State }
 import ./terms { Name, Office, Post, Terms }
@@ -19,6 +19,7 @@ data NewFollowUp is Json {
   closes_at: Moment,
   vacate: List<Vacated> = [],
   seats: List<NewSeats> = [],
+  sides: List<NewSide> = [],
 }
 
 fn open(caller: Staff<Text>, request: Request, id: Str, new: NewFollowUp) -> Response {
@@ -42,8 +43,10 @@ fn store_follow_up(
       == ((old state).follow_up_of(earlier_id) is none
         and carry_over.still_held(earlier.terms, picks, new.vacate) returns held
         and carry_over.can_reseat(earlier.terms, new.seats)
+        and carry_over.can_change_sides(earlier.terms, new.sides)
         and now < new.closes_at
-        and has_vacancy(earlier.terms, held))
+        and has_vacancy(earlier.terms, held)
+        and not carry_over.takes_reserved_post(earlier.terms, held, new.sides))
   } else {
     fails
   }
@@ -60,7 +63,7 @@ fn store_follow_up(
       and round.closes_at == new.closes_at
       and round.follows == earlier_id
       and carry_over.is_left(earlier.terms, picks, new.vacate, round.held)
-      and carry_over.is_reseated(earlier.terms, new.seats, round.terms)
+      and carry_over.is_updated(earlier.terms, new.seats, new.sides, round.terms)
   }
 
   earlier = error.found(state.rounds.get(earlier_id))
@@ -71,12 +74,13 @@ fn store_follow_up(
   }
 
   held = carry_over.still_held(earlier.terms, picks, new.vacate)
-  terms = carry_over.with_seats(earlier.terms, new.seats)
+  terms = carry_over.update_terms(earlier.terms, new.seats, new.sides)
   rounds.check_closing_time(new.closes_at, now)
   if not has_vacancy(terms, held) {
     fail error.conflict("Every post would be held.", code: "nothing_vacant")
   }
 
+  carry_over.check_reserved_posts(earlier.terms, held, new.sides)
   round = Round { title: new.title, closes_at: new.closes_at, terms, follows: earlier_id, held }
   state.rounds.insert(id, round)
   rounds.view(state, id, round)

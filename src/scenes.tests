@@ -1,6 +1,6 @@
 // Helpers for the tests that run the real server on a simulated network, disk and clock.
 import time
-import server/scenarios { Reply, wait, TestClient, as_user }
+import server/scenarios { Reply, anonymous, wait, TestClient, as_user }
 
 pub const server_settings: List<Text> = ["STAFF_TOKENS=clerk:[REDACTED]"]
 
@@ -128,6 +128,21 @@ pub fn vacating(posts: [Str]) -> Text { `"vacate":` + posts_json(posts) }
 pub fn seating(counts: [Str]) -> Text {
   entries = counts.map(count => `{"party":"` + count.replace(" ", `","seats":`) + "}")
   `"seats":[` + entries.join(",") + "]"
+}
+
+// The option that gives new sides such as "red false", where the second word is `governing`.
+pub fn siding(sides: [Str]) -> Text {
+  entries = sides.map(side => `{"party":"` + side.replace(" ", `","governing":`) + "}")
+  `"sides":[` + entries.join(",") + "]"
+}
+
+// The codes of the parties that the round's terms show as governing.
+pub fn government_of(round: Str) -> List<Text> {
+  reply = anonymous().get(round)
+  List
+    .filled_by(reply.int_at("terms.parties.size"), at => "terms.parties.{at}")
+    .filter(party => reply.json_at("{party}.governing") == "true")
+    .map(party => reply.text_at("{party}.code"))
 }
 
 // Opens a follow-up, and returns its path.
