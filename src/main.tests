@@ -905,7 +905,8 @@ test "a follow-up with several faults is refused for the first in the published 
   with_server(() => {
     first = round_of_chairs()
     second = follow(first)
-    faulty = overdue(follow_up([each(vacating(["sport chair"]), seating(["pink 3"]))]))
+    fault = each(vacating(["sport chair"]), seating(["pink 3"]), siding(["pink true"]))
+    faulty = overdue(follow_up([fault]))
     expect refusal_to_follow("/rounds/unknown", follow_up([seating(["red -1"])])).starts_with("400")
     expect refusal_to_follow("/rounds/unknown", faulty) == "404 not_found"
     expect refusal_to_follow(second, faulty) == "409 not_closed"
@@ -1092,16 +1093,86 @@ test "a party that holds a reserved post joins the government only if that post 
   })
 }
 
+test "every other refusal of a follow-up comes before that for a reserved post" {
+  with_server(() => {
+    (first, joining) = (round_of_chairs(), siding(["blue true"]))
+    unknown = clerk().post("{first}/follow-up", follow_up([siding(["blue true", "pink true"])]))
+    expect unknown.text_at("field") == "sides[1]"
+    expect refusal_to_follow(first, overdue(follow_up([joining]))) == "400 closes_in_past"
+
+    second = follow(first)
+    seal_for_all(second, deputies)
+    wait(1h)
+    expect refusal_to_follow(second, follow_up([joining])) == "409 nothing_vacant"
+  })
+}
+
+test "a party has to give up all of its reserved posts to govern, even a deputy's" {
+  with_server(() => {
+    first = open_round(sample_round.replace(`"Health"`, `"Health","reserved":["deputy"]`))
+    seal(first, "blue", list_of(["finance chair", "health deputy", "audit chair"]))
+    wait(1h)
+    joining = siding(["blue true"])
+    for post in ["health deputy", "audit chair"] {
+      refused = clerk().post("{first}/follow-up", follow_up([vacating([post]), joining]))
+      expect refused.status() == 400 and refused.text_at("field") == "sides[0]"
+    }
+
+    second = follow(first, [vacating(["health deputy", "audit chair"]), joining])
+    expect held_in(anonymous().get(second)) == ["finance chair blue"]
+  })
+}
+
+test "a change of sides leaves the earlier round's terms, result and what-if as they were" {
+  with_server(() => {
+    first = sealed_round()
+    wait(1h)
+    terms = anonymous().get(first).json_at("terms")
+    paths = ["{first}/result", "{first}/what-if?from=blue&to=green"]
+    before = paths.map(path => clerk().get(path).body)
+
+    // On these sides, the same lists would have given Red the audit chair, and not Green.
+    _ = follow(first, [vacating(["audit chair"]), siding(["red false", "green true"])])
+    wait(each(1m, 1h))
+    expect anonymous().get(first).json_at("terms") == terms
+    expect paths.map(path => clerk().get(path).body) == before
+  })
+}
+
+test "of two changes of sides at once, only the one that's accepted counts" {
+  with_server(() => {
+    first = round_of_chairs()
+    path = "{first}/follow-up"
+    (joining, leaving) = simulate(
+      only: [],
+      () => tasks.all(
+        () => clerk().post(path, follow_up([siding(["green true"])])),
+        () => clerk().post(path, follow_up([siding(["red false"])])),
+      ),
+    )
+
+    expect (joining.status(), leaving.status()) is (201, 409) | (409, 201)
+    government = government_of("/rounds/{anonymous().get(first).text_at("followed_by")}")
+    expect government.join(" ") == if joining.status() == 201 { "red green" } else { "" }
+  })
+}
+
 // What happens next to a chain of rounds. A follow-up vacates each post whose bit is set.
-type ChainStep = followed(u8) | withdrawn | closed(Applicant) | restarted
+type ChainStep = followed(u8, Sides) | withdrawn | closed(Applicant) | restarted
+
+// Whether staff say that Red, Blue and Green govern, if they name them.
+type Sides = [Bool?; 3]
 type Applicant = red | blue | green
 type ChainSteps = List<ChainStep> where it.size <= 12
+
+const same_sides: Sides = [none, none, none]
+const audit_chair = 4  // Its position in `all_posts`.
 
 const all_posts: List<Str> = [
   "finance chair", "finance deputy", "health chair", "health deputy", "audit chair", "audit deputy",
 ]
 
-test "through any chain of follow-ups, a post stays with its party until it's vacated" (
+test "through any chain of follow-ups, posts and sides stay as they are until staff change them" (
   steps: ChainSteps,
 ) {
   set_time_limit(120s)
@@ -1111,43 +1182,66 @@ test "through any chain of follow-ups, a post stays with its party until it's va
 // Generated chains seldom fill every post.
 test "a chain that fills every post goes on only when one is vacated" {
   check_chain([
-    :followed(0),
+    :followed(0, same_sides),
     :closed(:green),
-    :followed(0),
-    :followed(1),
+    :followed(0, same_sides),
+    :followed(1, same_sides),
     :closed(:blue),
-    :followed(0),
+    :followed(0, same_sides),
+  ])
+}
+
+test "a party that won a reserved post in opposition can't take it back into the government" {
+  check_chain([
+    :followed(1 << audit_chair, [false, true, none]),
+    :closed(:red),
+    :followed(0, same_sides),
+    :closed(:blue),
+    :followed(1, [true, none, none]),
+    :followed(1 << audit_chair, [true, false, none]),
+    :closed(:red),
   ])
 }
 
 fn check_chain(steps: [ChainStep]) {
   with_server(() => {
     var latest = round_of_chairs(), holders: List<Text?> = ["red", none, "red", none, "blue", none]
-    var pending: (Text, List<Text?>)? = none
+    var government: List<Text> = ["red"], pending: (Text, List<Text?>, List<Text>)? = none
     for step in steps {
       match step {
-        :followed(bits) => {
+        :followed(bits, sides) => {
           var held = copy holders, vacate = List<Str>()
           for at, post in all_posts {
             if (bits >> at) % 2 == 1 and held[at].take() is not none { vacate.push(post) }
           }
 
+          var governing = List<Text>(), entries = List<Text>()
+          for at, party in Applicant.all {
+            if sides[at] else government.has(party.name) { governing.push(party.name) }
+            if sides[at] is some(side) { entries.push("{party.name} {side}") }
+          }
+
+          options = [vacating(vacate), siding(entries)]
           if pending is not none {
-            expect refusal_to_follow(latest, follow_up([vacating(vacate)]))
-              == "409 already_followed"
+            expect refusal_to_follow(latest, follow_up(options)) == "409 already_followed"
           } else if held.all(holder => holder is not none) {
-            expect refusal_to_follow(latest, follow_up()) == "409 nothing_vacant"
+            expect refusal_to_follow(latest, follow_up(options)) == "409 nothing_vacant"
+          } else if held[audit_chair] is some(holder) and governing.has(holder) {
+            refused = clerk().post("{latest}/follow-up", follow_up(options))
+            entry = entries.find("{holder} true") else panic("the holder was in opposition")
+            expect refused.status() == 400 and refused.text_at("field") == "sides[{entry}]"
           } else {
-            pending = (follow(latest, [vacating(vacate)]), held)
+            pending = (follow(latest, options), held, governing)
           }
         }
-        :withdrawn => if pending.take() is some((round, _)) {
+        :withdrawn => if pending.take() is some((round, _, _)) {
           expect clerk().post("{round}/withdraw", "").status() == 204
         }
-        :closed(party) => if pending.take() is some((round, held)) {
+        :closed(party) => if pending.take() is some((round, held, governing)) {
           seal(round, party.name, list_of(all_posts))
           wait(1h)
-          (latest, holders) = (round, after_asking_for_all(held, party))
+          holders = after_asking_for_all(held, party, governing.has(party.name))
+          (latest, government) = (round, governing)
         }
         :restarted => {
           power_loss()
@@ -1156,6 +1250,7 @@ fn check_chain(steps: [ChainStep]) {
       }
 
       expect anonymous().get(latest).contains("followed_by") == (pending is not none)
+      expect government_of(latest) == government
       table = anonymous().get("{latest}/result")
       for at, holder in holders {
         expect table.json_at("committees.{at / 2}.{if at % 2 == 0 { "chair" } else { "deputy" }}")
@@ -1166,10 +1261,10 @@ fn check_chain(steps: [ChainStep]) {
 }
 
 // The only applicant gets a vacant post in each committee where it has none, if it may have one.
-fn after_asking_for_all(held: [Text?], party: Applicant) -> List<Text?> {
+fn after_asking_for_all(held: [Text?], party: Applicant, governs: Bool) -> List<Text?> {
   var holders = copy held
   for at, post in all_posts {
-    is_barred = holders[at ^ 1] == party.name or (party is :red and post == "audit chair")
+    is_barred = holders[at ^ 1] == party.name or (governs and post == "audit chair")
     if holders[at] is none and not is_barred { holders[at] = party.name }
   }
 

@@ -70,13 +70,19 @@ fn list_of(party: Int) -> Text {
 }
 
 // Opens a follow-up that vacates the first so many posts and names every party, and returns its id.
+// All of them join the government.
 fn follow(staff: web.Client, id: Str, vacated: Size, closes_at: Moment) -> Text {
   seats = objects(parties, at => "\"party\":\"{code(at)}\",\"seats\":1000000")
+  sides = objects(parties, at => "\"party\":\"{code(at)}\",\"governing\":true")
   request = "\{\"title\":\"Next\",\"closes_at\":\"{closes_at}\","
-    + "\"vacate\":{objects(vacated, post)},\"seats\":{seats}}"
+    + "\"vacate\":{objects(vacated, post)},\"seats\":{seats},\"sides\":{sides}}"
   reply = json.parse(staff.post("/rounds/{id}/follow-up", :bytes("application/json", request)).body)
   if reply.at("held").items().count() != 2 * committees - vacated {
     panic("the wrong posts are held")
+  }
+
+  if not reply.at("terms").at("parties").items().all(party => party.at("governing").bool()) {
+    panic("a party hasn't changed sides")
   }
 
   reply.at("id").text()
