@@ -73,14 +73,31 @@ curl -s $url/rounds/$next/result
 
 Red still holds the finance chair and Blue the audit chair, so each starts with a divisor of 2. Red gets the health chair, and Blue the finance deputy's post.
 
-- `vacate` and `seats` are optional. The terms are the earlier round's, with the new seats. Keys, lists and receipts aren't carried over.
+- `vacate`, `seats` and `sides` (below) are optional. The terms are the earlier round's, with the new seats and sides. Keys, lists and receipts aren't carried over.
 - A follow-up shows `follows`, the earlier round's id, and `held`, the posts that it leaves with their parties. The earlier round shows `followed_by`, and is otherwise as it was.
 - A **held** post counts as if its party had picked it: in the divisor, in conditions, and in barring the party from the committee's other post. A party with no seats keeps it. A vacated post counts for nobody.
 - The result's `turns` are just the new picks, but its table and totals include the held posts. A what-if replays only the new picks.
 - A round has one follow-up, which can be followed in turn once it has closed. To correct one, withdraw it and follow the earlier round afresh.
-- After sign-in and malformed input, the refusals are, in order: 404; 409 `not_closed`; 409 `already_followed`; 400 with the entry as its `field`, for an unknown or repeated party or post, or a post that nobody holds; 400 `closes_in_past`; and 409 `nothing_vacant`.
+- After sign-in and malformed input, the refusals are, in order: 404; 409 `not_closed`; 409 `already_followed`; 400 with the entry as its `field`, for an unknown or repeated party or post, or a post that nobody holds; 400 `closes_in_past`; 409 `nothing_vacant`; and 400 for a governing party that would hold a reserved post.
 
-Rounds that an earlier release stored can be followed. Once a follow-up has been opened, those releases won't start on the data.
+Rounds that an earlier release stored can be followed. Once a follow-up has been opened, releases from before follow-ups won't start on the data.
+
+### Changing sides
+
+A follow-up's `sides` names the parties that have joined or left the government. Here Blue takes over from Red, and so gives up the audit chair:
+
+```sh
+curl -s $url/rounds/$next/follow-up -H "$staff" --json '{
+  "title": "A new government", "closes_at": "'$(date -u -d '10 seconds' +%FT%TZ)'",
+  "vacate": [{"committee": "audit", "office": "chair"}],
+  "sides": [{"party": "red", "governing": false}, {"party": "blue", "governing": true}]}'
+```
+
+- The follow-up's terms show the new sides, and its picking and what-if go by them. Other parties stay where they were, and earlier rounds are unchanged.
+- A side lasts through later follow-ups, until staff change it again. A withdrawn follow-up's `sides` count for nothing.
+- Any number of parties may govern, even none. A party may be given the side that it's already on, and may be in both `seats` and `sides`.
+- **A party that joins the government can't keep a reserved post.** Put each one that it holds in `vacate`, or the request gets 400, with the party's entry, such as `sides[1]`, as its `field`.
+- A follow-up still needs a vacant post, so `sides` alone can't be sent while every post is held.
 
 ## The API
 
@@ -129,14 +146,14 @@ The picking, for all terms and lists, and any held posts that keep the rules (sr
 The saved data, for every route and job (`State.rules`, which also checks each change as it's made):
 - Only staff open a round, withdraw one or issue a key. A round starts out open, with distinct codes, and is opened or withdrawn only before its closing time.
 - A round is saved as closed only once its time is up, with just its held posts and the picks from its lists. Its terms and held posts never change, and a closing or a withdrawal is final.
-- A follow-up follows a closed round, and has its terms apart from seats. A post is held only by the party that had it there. No round has two follow-ups that aren't withdrawn.
+- A follow-up follows a closed round, and has its terms apart from seats and sides. A post is held only by the party that had it there, and no party takes a reserved post with it into the government. No round has two follow-ups that aren't withdrawn.
 - However long a chain of follow-ups is, its held posts keep the rules, as the picking needs. Each closing checks that too.
 - A caller who is signed in as a party can't act as staff, for a rival or in another round, and a staff token seals no list.
 - A list is changed only by a caller who is signed in as its party, before the closing time of an open round. Each change records its time and adds one to the revision, and no list is removed.
 
 What's taken in (`store_round`, `store_follow_up` and `store_list`):
 - A round with distinct codes and a closing time to come is accepted, and stored as it was sent.
-- A follow-up is accepted just when none of its refusals applies. It holds every post of the earlier result that staff didn't vacate, has the seats that they sent, and changes no other round. A refusal changes nothing.
+- A follow-up is accepted just when none of its refusals applies. It holds every post of the earlier result that staff didn't vacate, and changes no other round. Each party has the seats and the side that staff sent, or else those that it had in the earlier round. A refusal changes nothing.
 - A party's list is accepted if it's in time, names only the round's committees and parties, and has no `replaces` or the current revision. The stored wishes are the ones that it wrote, in its order and with all of their conditions, and are the ones shown after closing.
 - Any other list is refused, and changes nothing. So once a list with `replaces` is sealed, a late copy of it can't undo the party's next one. No other route or job makes a sealed list.
 
