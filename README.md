@@ -137,7 +137,7 @@ Don't leave sealing to the last second. While a very large round closes, other w
 
 ## What's proved, and what isn't
 
-The picking, for all terms and lists, and any held posts that keep the rules (src/allocation.stet):
+The picking, in any round or follow-up (src/allocation.stet):
 - Each held post stays with its party, and counts as a pick that has been made.
 - Each turn goes to the party with the highest exact quotient, of those with seats and a wish that can be granted, and the tie rule settles every tie.
 - That party gets the first such wish on its list. The picking ends, and only when no party can pick.
@@ -147,7 +147,7 @@ The saved data, for every route and job (`State.rules`, which also checks each c
 - Only staff open a round, withdraw one or issue a key. A round starts out open, with distinct codes, and is opened or withdrawn only before its closing time.
 - A round is saved as closed only once its time is up, with just its held posts and the picks from its lists. Its terms and held posts never change, and a closing or a withdrawal is final.
 - A follow-up follows a closed round, and has its terms apart from seats and sides. A post is held only by the party that had it there, and no party takes a reserved post with it into the government. No round has two follow-ups that aren't withdrawn.
-- However long a chain of follow-ups is, its held posts keep the rules, as the picking needs. Each closing checks that too.
+- However long a chain of follow-ups is, no post is held twice, no party holds both posts of a committee, and no governing party holds a reserved post. Each closing checks that too.
 - A caller who is signed in as a party can't act as staff, for a rival or in another round, and a staff token seals no list.
 - A list is changed only by a caller who is signed in as its party, before the closing time of an open round. Each change records its time and adds one to the revision, and no list is removed.
 
@@ -164,11 +164,14 @@ What's shown:
 - A what-if replays the sealed lists from the same held posts, with just the one seat moved. Its `changes` has each chair and deputy's post that would change hands, and no other.
 
 What's kept secret (src/privacy.stet, src/main.stet and package.stet):
-- Given the saved picks and the receipts, no reply or refusal to a GET, or to sealing a list, depends on a stored list's wishes. The exception is a reply to staff or the list's own party, once its round has closed.
+- Until its round has closed, no reply to a GET or to a sealing tells anything of a list but its public receipt. That goes for refusals too.
+- After closing, only staff and the list's own party can learn more than the receipt and the result show. The result does show some wishes: each pick was one, and a party that passed had none that could be granted.
 - Wishes are unsealed only by the closing job, the rule that checks it, and two readers that answer only once the round has closed.
 - None of the service's own code can write to the log, except by a panic's message.
 
-**Where the proofs stop.** They trust the toolchain's store and the machine's clock, and say nothing of a call that panics. Those about what's taken in, shown and kept secret cover the function that each handler calls, from the parsed request to the reply's record. The secrecy proof leaves out timing, the library's log lines, and the replies to staff's four writes.
+**Where the proofs stop.** They trust the toolchain's store and the machine's clock, and say nothing of a call that panics. Those about what's taken in, shown and kept secret start once a request has been parsed, and end before its change is saved or its reply is written. So a sound request can still fail, as on a full disk.
+
+The secrecy proof leaves out the library's log lines, the replies to staff's four writes, and how long a reply takes. Someone with a party's key can tell a very long list from a short one before closing, by timing many refused sealings.
 
 **Only tested:**
 - Signing in, which party a key is issued for, ending a replaced key, and who may use each route.
