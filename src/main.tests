@@ -8,9 +8,9 @@ import server/scenarios {
 import server/two_worlds
 import ./scenes {
   clerk, deputies, finance_list, follow, follow_up, government_of, health_list, held_in, list_of,
-  open_round, red_list, refusal_to_follow, replacing, round_of_chairs, sample_round, sample_turns,
-  seal, seal_for_all, sealed_round, seating, server_settings, siding, totals_in, turns_in,
-  two_party_round, vacating, wait_until_closing_in, whip,
+  open_round, red_and_blue, red_list, refusal_to_follow, replacing, round_of_chairs, sample_round,
+  sample_turns, seal, seal_for_all, sealed_round, seating, server_settings, siding, totals_in,
+  turns_in, two_party_round, vacating, wait_until_closing_in, whip,
 }
 
 with scenarios
@@ -287,6 +287,49 @@ test "a late copy of an old list doesn't undo a party's correction" {
       == `[{"committee":"finance","chair":"red","deputy":null},`
         + `{"committee":"health","chair":"blue","deputy":null}]`
     expect red.get(path).body == finance_list
+  })
+}
+
+test "a late copy of a first list that had no `replaces` doesn't undo a correction either" {
+  with_server(() => {
+    round = open_round(red_and_blue)
+    (red, path) = (whip(round, "red"), "{round}/parties/red/list")
+    expect red.put(path, finance_list).int_at("revision") == 1
+    correction = red.put(path, replacing("1", health_list))
+    expect correction.int_at("revision") == 2
+
+    wait(1m)
+    late = red.put(path, finance_list)
+    expect late.status() == 409 and late.body == stale_refusal(2)
+    expect anonymous().get("{round}/receipts").json_at("receipts") == "[{correction.body}]"
+
+    wait(1h)
+    expect turns_in(anonymous().get("{round}/result")) == ["1 red 51 1 health chair"]
+  })
+}
+
+test "only a `replaces` in the body lets a party replace its list" {
+  with_server(() => {
+    round = open_round(red_and_blue)
+    (red, path) = (whip(round, "red"), "{round}/parties/red/list")
+    expect red.put(path, finance_list).int_at("revision") == 1
+    for refused in [
+      red.put(path, finance_list),
+      red.put(path, health_list),
+      red.put("{path}?replaces=1", health_list),
+      red.with_header("if-match", `"1"`).put(path, health_list),
+    ] {
+      expect refused.status() == 409 and refused.body == stale_refusal(1)
+    }
+
+    with_new_key = whip(round, "red")
+    stale = with_new_key.put(path, health_list)
+    expect stale.status() == 409 and stale.body == stale_refusal(1)
+
+    wait(1h)
+    late = with_new_key.put(path, health_list)
+    expect late.status() == 409 and late.text_at("error") == "not_open"
+    expect turns_in(anonymous().get("{round}/result")) == ["1 red 51 1 finance chair"]
   })
 }
 

@@ -65,16 +65,16 @@ pub fn seal(round: Str, code: Str, list: Str) {
   expect whip(round, code).put("{round}/parties/{code}/list", list).status() == 200
 }
 
+pub const red_and_blue = `{"title":"Spring","closes_at":"2027-03-01T10:00:00Z","terms":{`
+  + `"tie_rule":"more_seats","parties":[`
+  + `{"code":"red","name":"Red","seats":51,"governing":true},`
+  + `{"code":"blue","name":"Blue","seats":50,"governing":false}],"committees":[`
+  + `{"code":"finance","name":"Finance"},{"code":"health","name":"Health"}]}}`
+
 // Opens a round in which Red picks first, and Blue takes whichever chair Red leaves. Red has sealed
 // nothing yet.
 pub fn two_party_round() -> Text {
-  round = open_round(
-    `{"title":"Spring","closes_at":"2027-03-01T10:00:00Z","terms":{`
-      + `"tie_rule":"more_seats","parties":[`
-      + `{"code":"red","name":"Red","seats":51,"governing":true},`
-      + `{"code":"blue","name":"Blue","seats":50,"governing":false}],"committees":[`
-      + `{"code":"finance","name":"Finance"},{"code":"health","name":"Health"}]}}`
-  )
+  round = open_round(red_and_blue)
   both_chairs = list_of(["finance chair", "health chair"])
   expect whip(round, "blue").put("{round}/parties/blue/list", both_chairs).status() == 200
   round
