@@ -13,7 +13,7 @@
 7. Only staff open or withdraw a round, even a follow-up, and only before its closing time. Only staff issue keys.
 8. A list is stored as its party wrote it, and each sealing shows on its public receipt, with the true time and the next revision.
 9. The published turns, passes, ties, table and totals, and a what-if's changes, are a true and complete account of the picks.
-10. A list that says which revision it replaces never replaces any other, so it's sealed at most once, however often and however late it arrives.
+10. A list replaces only the revision that its `replaces` names, which is 0 if it has none. So every sealing takes effect at most once, however often and however late it arrives.
 11. The audit line for issuing a key names the clerk, the round and the party, and never the key.
 12. A held post stays with its party, through any number of follow-ups and in any what-if, until staff vacate it.
 13. Only a closed round is followed, and it never has two follow-ups that aren't withdrawn, so no post has two holders. A follow-up has the earlier round's terms, apart from seats and sides.

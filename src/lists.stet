@@ -77,8 +77,8 @@ pub fn store_list(edit state: State, tx: Tx, id: Str, code: Str, new: NewList) -
   receipt(code, list)
 }
 
-// Once a list that says what it replaces is sealed, a late copy of it can't undo what the party
-// sent next. Only the prover uses this.
+// Once a list is sealed, a late copy of it can't undo what the party sent next. Only the prover
+// uses this.
 pub fn late_copy_is_refused(
   edit state: State,
   txs: [Tx; 3],
@@ -87,7 +87,6 @@ pub fn late_copy_is_refused(
   first: NewList,
   next: NewList,
 ) -> Bool {
-  require first.replaces is not none
   claim result
 
   _ = store_list(edit state, txs[0], id, code, first) catch _ { return true }

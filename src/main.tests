@@ -652,12 +652,12 @@ test "whatever came before, a valid list is sealed in public and an invalid one 
 }
 
 // What reaches the server next: a new request of Red's, or a copy of an earlier one. A new one may
-// say that it replaces the current revision, or one that's off by this much.
+// say that it replaces the current revision, or one that's off by this much, or say nothing.
 type Arrival = fresh(SentList, OffBy?) | copied(u8)
 type OffBy = Int where -2 <= it <= 2
 type Arrivals = List<Arrival> where it.size <= 12
 
-test "however late or often a list arrives, it replaces only the revision that it names" (
+test "however late or often a list arrives, it replaces only the revision that it names, or 0" (
   arrivals: Arrivals,
 ) {
   set_time_limit(120s)
@@ -677,7 +677,7 @@ test "however late or often a list arrives, it replaces only the revision that i
         red.put(path, replaces.map(named => replacing("{named}", list.body())) else list.body())
       if list is :invalid or (replaces is some(named) and named < 0) {
         expect reply.status() == 400
-      } else if replaces is none or replaces == accepted.size {
+      } else if (replaces else 0) == accepted.size {
         accepted.push(list.body())
         receipt = reply.body
         expect reply.status() == 200 and reply.int_at("revision") == accepted.size
