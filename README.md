@@ -119,16 +119,16 @@ curl -s $url/rounds/$next/follow-up -H "$staff" --json '{
 - The **tie rule** is `more_seats`, `fewer_seats` or `listed_order`. Any tie that's left goes to the party listed first, so to settle ties by votes or by lot, list the parties in that order.
 - A wish counts only while all of its **conditions** hold. A condition's `state` is `"gone"`, `"free"`, `{"held_by": "red"}` or `{"not_held_by": "red"}`.
 - A party with no wish that can be granted **passes**, and is asked again at the next turn. Each published turn names who passed and who lost a tie. When all pass, the remaining posts are **vacant** (`null`), so a party should list every post that it would accept.
-- A sealing's **`replaces`** is the revision on the party's current receipt, or 0 if it has sealed nothing in this round. Any other revision gets 409 `stale_revision`, whose message gives the current one, and the list and its receipt stay as they were.
+- A sealing's **`replaces`** is the revision on the party's current receipt, or 0 if it has sealed nothing in this round. A body without it counts as 0, so only a party's first list may leave it out. Any other revision gets 409 `stale_revision`, whose message gives the current one, and the list and its receipt stay as they were.
 - Sealing ignores an `idempotency-key`, so that nobody can test a guess at a list unseen.
 - An **error** is `{"error": code, "message": text}`, with a `field` if one input is at fault.
 - A round has at most 50 parties of 1,000,000 seats, and 100 committees. A list has at most 500 wishes of 8 conditions, and a request at most 1 MiB.
 
 ## Sealing a list safely
 
-Send `replaces` with every list. One without it is sealed each time that it arrives, so a late copy of it can undo a correction.
+A request is sealed at most once, so a late copy of it can't undo a correction. `replaces` goes in the body, and counts for nothing in the query string or as an `If-Match` header.
 
-- **If a reply is lost,** send the same request again, with the same `replaces`. It's sealed at most once. A 200 means that it's sealed now.
+- **If a reply is lost,** send the same request again, with the same `replaces`. A 200 means that it's sealed now.
 - **If you get `stale_revision`,** this request sealed nothing. If the current revision is higher than you said, another request got in first. That may be your own first try, an older list of yours that was delayed, or someone else with your key, and the refusal can't tell you which. So send the list that you want now, with `replaces` set to the revision in the message, until you get a 200. Don't do that for a list that you've since corrected.
 - **If the receipts show a sealing that you can't account for,** ask staff for a new key, and seal your list again.
 - **If the closing time has passed,** a retry gets 409 `not_open`. The receipts say whether a list got in, and you can read the one that counted once the round has closed.
@@ -154,8 +154,8 @@ The saved data, for every route and job (`State.rules`, which also checks each c
 What's taken in (`store_round`, `store_follow_up` and `store_list`):
 - A round with distinct codes and a closing time to come is accepted, and stored as it was sent.
 - A follow-up is accepted just when none of its refusals applies. It holds every post of the earlier result that staff didn't vacate, and changes no other round. Each party has the seats and the side that staff sent, or else those that it had in the earlier round. A refusal changes nothing.
-- A party's list is accepted if it's in time, names only the round's committees and parties, and has no `replaces` or the current revision. The stored wishes are the ones that it wrote, in its order and with all of their conditions, and are the ones shown after closing.
-- Any other list is refused, and changes nothing. So once a list with `replaces` is sealed, a late copy of it can't undo the party's next one. No other route or job makes a sealed list.
+- A party's list is accepted if it's in time, names only the round's committees and parties, and its `replaces` is the current revision. The stored wishes are the ones that it wrote, in its order and with all of their conditions, and are the ones shown after closing.
+- Any other list is refused, and changes nothing. So once a list is sealed, a late copy of it can't undo the party's next one. No other route or job makes a sealed list.
 
 What's shown:
 - A round's terms, closing time, `follows` and `held`, and the receipts, are the stored ones. Its `followed_by` is its follow-up that isn't withdrawn, if it has one.
@@ -175,7 +175,7 @@ The secrecy proof leaves out the library's log lines, the replies to staff's fou
 
 **Only tested:**
 - Signing in, which party a key is issued for, ending a replaced key, and who may use each route.
-- That handlers pass on the right caller and inputs, reading and writing JSON, a round's `status`, and the list of rounds.
+- That handlers pass on the right caller and inputs, reading and writing JSON (where a missing `replaces` becomes 0), a round's `status`, and the list of rounds.
 - That a valid withdrawal, key request or read of a list succeeds, and that a round does close on time and survives crashes, disk faults and races.
 - That staff's writes give no list away, and that sealing ignores an `idempotency-key`.
 - That the audit line for a key names its party, and that the key isn't logged.

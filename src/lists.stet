@@ -36,7 +36,7 @@ fn seal(caller: SignedIn<Text>, request: Request, id: Str, code: Str, new: NewLi
 
 pub fn store_list(edit state: State, tx: Tx, id: Str, code: Str, new: NewList) -> Receipt {
   // A party's own list is always accepted, if it's in time, names only what the round has, and
-  // doesn't say that it replaces any revision but the current one.
+  // replaces the current revision.
   claim succeeds
     == ((old state).rounds.row(id) is some(round)
       and round.stage is :open
@@ -44,8 +44,7 @@ pub fn store_list(edit state: State, tx: Tx, id: Str, code: Str, new: NewList) -
       and new.written().fits(round.terms)
       and round.terms.find_party(code) is some(party)
       and access.may_seal(tx, id, party)
-      and (new.replaces is none
-        or new.replaces == ((old state).lists.row((id, party))?.revision else 0)))
+      and new.replaces == ((old state).lists.row((id, party))?.revision else 0))
 
   claim if fails { identical(state, old state) }
 
@@ -70,7 +69,7 @@ pub fn store_list(edit state: State, tx: Tx, id: Str, code: Str, new: NewList) -
 
   // This refusal comes last, and tells only what the public receipt does.
   current = state.lists.get((id, party))?.revision else 0
-  if new.replaces is some(named) and named != current { fail refusals.stale_revision(current) }
+  if new.replaces != current { fail refusals.stale_revision(current) }
 
   list = SealedList(wishes, tx.now, current + 1)
   state.lists.put((id, party), list)

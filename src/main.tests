@@ -202,9 +202,9 @@ test "a party can replace its list until the closing time" {
     expect red.put(path, list_of(["health chair"])).int_at("revision") == 1
     expect red.put(path, list_of(["health chair", "sport chair"])).text_at("field")
       == "wishes[1].committee"
-    expect red.put(path, list_of([])).int_at("revision") == 2
+    expect red.put(path, replacing("1", list_of([]))).int_at("revision") == 2
     wait(1h)
-    expect red.put(path, list_of([])).text_at("error") == "not_open"
+    expect red.put(path, replacing("2", list_of([]))).text_at("error") == "not_open"
 
     receipts = anonymous().get("{round}/receipts")
     expect receipts.int_at("receipts.size") == 1
@@ -218,8 +218,8 @@ test "a new list wholly replaces the old one, and a refused one leaves it alone"
     round = sealed_round()
     (red, path) = (whip(round, "red"), "{round}/parties/red/list")
     replacement = red_list.replace("gone", "free")
-    expect red.put(path, replacement).status() == 200
-    expect red.put(path, red_list.replace("blue", "pink")).status() == 400
+    expect red.put(path, replacing("1", replacement)).status() == 200
+    expect red.put(path, replacing("2", red_list.replace("blue", "pink"))).status() == 400
     power_loss()
     start([])
     wait(1h)
@@ -236,7 +236,7 @@ test "a public receipt shows when a list was last sealed, whoever used the party
     wait(20m)
 
     sent_at = Clock.now()
-    receipt = whip(round, "green").put(path, list_of([]))
+    receipt = whip(round, "green").put(path, replacing("1", list_of([])))
     expect time.parse(receipt.text_at("sealed_at")) is some(sealed_at)
       and sent_at.ms() <= sealed_at.ms() <= Clock.now().ms()
     expect receipt.text_at("party") == "green" and receipt.int_at("revision") == 2
@@ -256,12 +256,18 @@ test "nobody else can seal a party's list" {
   })
 }
 
-test "lists that are sealed at once each get a revision of their own" {
+test "lists that are sent at once, and again if they're stale, each get a revision of their own" {
   with_server(() => {
     round = open_round()
     red = whip(round, "red")
     revisions = simulate(only: [], () => tasks.map_index(3, _ => {
-      red.put("{round}/parties/red/list", list_of([])).int_at("revision")
+      for replaces in 0..3 {
+        reply = red.put("{round}/parties/red/list", replacing("{replaces}", list_of([])))
+        if reply.status() == 200 { return reply.int_at("revision") }
+        expect reply.text_at("error") == "stale_revision"
+      }
+
+      panic("a list is overtaken only by the other two")
     }))
 
     expect revisions.sorted() == [1, 2, 3]
@@ -353,7 +359,7 @@ test "a stale revision gets the same refusal whether or not the wishes match the
       expect refused.status() == 409 and refused.body == stale_refusal(1)
     }
 
-    expect red.put(path, finance_list).int_at("revision") == 2
+    expect red.put(path, replacing("1", finance_list)).int_at("revision") == 2
   })
 }
 
@@ -514,7 +520,7 @@ test "a list that races the closing counts if and only if it was accepted" {
     (red, path) = (whip(round, "red"), "{round}/parties/red/list")
     expect red.put(path, list_of(["finance chair"])).status() == 200
     wait_until_closing_in(each(50ms, 1ms, 0ms))
-    status = simulate(only: [], () => red.put(path, list_of(["health chair"])).status())
+    status = simulate(only: [], () => red.put(path, replacing("1", health_list)).status())
     wait(1s)
     turns = turns_in(anonymous().get("{round}/result")).join(", ")
     expect (status, turns[..]) is (200, "1 red 6 1 health chair") | (409, "1 red 6 1 finance chair")
@@ -592,8 +598,10 @@ test "staff who issue themselves a party's key can't test a guess by retrying th
     _ = whip(round, "red").with_header("idempotency-key", "first").put(path, red_list)
 
     impostor = whip(round, "red").with_header("idempotency-key", "first")
-    guessed = impostor.put(path, each(copy red_list, list_of([])))
-    expect guessed.status() == 200 and guessed.int_at("revision") == 2
+    guess = each(copy red_list, list_of([]))
+    retried = impostor.put(path, guess)
+    expect retried.status() == 409 and retried.body == stale_refusal(1)
+    expect impostor.put(path, replacing("1", guess)).int_at("revision") == 2
   })
 }
 
@@ -604,8 +612,10 @@ test "staff who kept the key that they issued can't test a guess by retrying the
     key_holder = whip(round, "red").with_header("idempotency-key", "first")
     _ = key_holder.put(path, red_list)
 
-    guessed = key_holder.put(path, each(copy red_list, list_of([])))
-    expect guessed.status() == 200 and guessed.int_at("revision") == 2
+    guess = each(copy red_list, list_of([]))
+    retried = key_holder.put(path, guess)
+    expect retried.status() == 409 and retried.body == stale_refusal(1)
+    expect key_holder.put(path, replacing("1", guess)).int_at("revision") == 2
   })
 }
 
@@ -635,7 +645,7 @@ test "whatever came before, a valid list is sealed in public and an invalid one 
       if sealing.with_new_key { red = whip(round, "red") }
       sender =
         sealing.idempotency_key.map(key => red.with_header("idempotency-key", key.name)) else red
-      reply = sender.put(path, sealing.list.body())
+      reply = sender.put(path, replacing("{accepted.size}", sealing.list.body()))
       if sealing.list is :invalid {
         expect reply.status() == 400
         continue
@@ -734,7 +744,7 @@ test "no sequence of requests breaks a rule or gets a 500" (seed: request_search
   request_search.run(with_server, seed, set_up_party)
 }
 
-test "whatever fails, an acknowledged list is kept and a retry is the next revision" {
+test "whatever fails, an acknowledged list is kept and its replacement is the next revision" {
   set_time_limit(120s)
   with_server(() => {
     round = open_round()
@@ -744,16 +754,16 @@ test "whatever fails, an acknowledged list is kept and a retry is the next revis
     sealed = anonymous().get("{round}/receipts").int_at("receipts.size")
     if first_try.end is :status(200) { expect sealed == 1 }
 
-    expect red.put(path, red_list).int_at("revision") == sealed + 1
+    expect red.put(path, replacing("{sealed}", red_list)).int_at("revision") == sealed + 1
   })
 }
 
-test "whatever fails, a list that names its revision and is retried is sealed just once" {
+test "whatever fails, a list that's retried is sealed just once" {
   set_time_limit(120s)
   with_server(() => {
     round = open_round()
     (red, path) = (whip(round, "red"), "{round}/parties/red/list")
-    request = replacing("0", red_list)
+    request = each(replacing("0", red_list), copy red_list)
     first_try = simulate(() => red.put(path, request))
     was_sealed = anonymous().get("{round}/receipts").int_at("receipts.size") == 1
     if first_try.end is :status(200) { expect was_sealed }

@@ -18,10 +18,8 @@ pub WrittenList is Json
 type Revision = Int where it >= 0
 
 // What a party sends to be sealed. `replaces` is the revision on its receipt, or 0 if it has none.
-pub type NewList { wishes: WrittenWishes, pub readonly replaces: Revision? }
-
-// A null is refused, since a client that lost its revision would otherwise seal with no protection.
-pub NewList is Json { null_is_none = false }
+pub type NewList { wishes: WrittenWishes, pub readonly replaces: Revision = 0 }
+pub NewList is Json
 
 pub fn NewList.written(self) -> WrittenList {
   // `store_list` and its claims both call this, so they can't catch a slip in it.
