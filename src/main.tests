@@ -3,14 +3,15 @@ import time
 import server/access_test { Customer }
 import server/request_search
 import server/scenarios {
-  anonymous, checkpoint, kill, move_clock, power_loss, served_routes, set_disk_fault, start, wait,
+  anonymous, as_user, checkpoint, kill, move_clock, power_loss, served_routes, set_disk_fault,
+  start, wait,
 }
 import server/two_worlds
 import ./scenes {
-  clerk, deputies, finance_list, follow, follow_up, government_of, health_list, held_in, list_of,
-  open_round, red_and_blue, red_list, refusal_to_follow, replacing, round_of_chairs, sample_round,
-  sample_turns, seal, seal_for_all, sealed_round, seating, server_settings, siding, totals_in,
-  turns_in, two_party_round, vacating, wait_until_closing_in, whip,
+  clerk, deputies, finance_list, follow, follow_up, government_of, health_list, held_in, keys_in,
+  list_of, open_round, red_and_blue, red_list, refusal_to_follow, replacing, round_of_chairs,
+  sample_round, sample_turns, seal, seal_for_all, sealed_round, seating, server_settings, siding,
+  totals_in, turns_in, two_party_round, vacating, wait_until_closing_in, whip,
 }
 
 with scenarios
@@ -128,6 +129,48 @@ test "the audit line for a key names the clerk, the round and the party, and nev
     expect holder.post("{round}/parties/{code}/key", "").status() == 403
     wait(1h)
     expect since.places_reached(key).is_empty()
+  })
+}
+
+test "a round's record says who issued each key and when, even after a kill or its closing" {
+  with_server(() => {
+    round = open_round(red_and_blue)
+    var entries = List<Text>()
+    for at, (name, code) in [("first", "red"), ("first", "blue"), ("second", "red")] {
+      wait(1m)
+      sent_at = Clock.now()
+      expect clerk(name).post("{round}/parties/{code}/key", "").status() == 201
+      issued_at = time.parse(clerk().get("{round}/keys").text_at("keys.{at}.issued_at"))
+        else panic("it's a valid time")
+      expect sent_at.ms() <= issued_at.ms() <= Clock.now().ms()
+      entries.push("\{\"party\":\"{code}\",\"clerk\":\"{name}\",\"issued_at\":\"{issued_at}\"}")
+    }
+
+    record = "\{\"keys\":[{entries.join(",")}]}"
+    kill()
+    start([])
+    expect clerk().get("{round}/keys").body == record
+    wait(1h)
+    expect anonymous().get(round).text_at("status") == "closed"
+    expect clerk().get("{round}/keys").body == record
+    expect clerk().get("{follow(round)}/keys").body == `{"keys":[]}`
+  })
+}
+
+test "only staff read the record of keys, and a request that issues none adds nothing to it" {
+  with_server(() => {
+    round = open_round(red_and_blue)
+    expect anonymous().get("{round}/keys").status() == 401
+    expect clerk().get("/rounds/unknown/keys").status() == 404
+    expect clerk().post("{round}/parties/pink/key", "").status() == 404
+
+    sender = clerk("first").with_header("idempotency-key", "once")
+    issued = sender.post("{round}/parties/red/key", "")
+    expect issued.status() == 201 and sender.post("{round}/parties/red/key", "").status() == 409
+    expect as_user("red").with_login(issued, token_at: "key").get("{round}/keys").status() == 403
+
+    expect clerk().post("{round}/withdraw", "").status() == 204
+    expect keys_in(round) == ["red first"]
   })
 }
 

@@ -2,10 +2,12 @@
 import time
 import server/scenarios { Reply, anonymous, wait, TestClient, as_user }
 
-pub const server_settings: List<Text> = ["STAFF_TOKENS=clerk:[REDACTED]"]
+pub const server_settings: List<Text> = [
+  "STAFF_TOKENS=clerk:long-token-of-clerk,first:long-token-of-first,second:long-token-of-second",
+]
 
-pub fn clerk() -> TestClient {
-  as_user("clerk").with_header("authorization", "Bearer [REDACTED]")
+pub fn clerk(name: Str = "clerk") -> TestClient {
+  as_user(name).with_header("authorization", "Bearer long-token-of-{name}")
 }
 
 // A scene starts just after 09:00 on this day, so the round closes within the hour.
@@ -172,4 +174,12 @@ pub fn held_in(reply: Reply) -> List<Text> {
 
 pub fn totals_in(reply: Reply) -> List<Int> {
   List.filled_by(reply.int_at("parties.size"), at => reply.int_at("parties.{at}.posts"))
+}
+
+// The round's record of keys, with entries such as "red first".
+pub fn keys_in(round: Str) -> List<Text> {
+  reply = clerk().get("{round}/keys")
+  List.filled_by(reply.int_at("keys.size"), at => {
+    ["party", "clerk"].map(field => reply.text_at("keys.{at}.{field}")).join(" ")
+  })
 }

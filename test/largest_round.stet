@@ -2,35 +2,14 @@
 // slow as it can be, and kills it before the round closes. Then it follows that round.
 import exec
 import json
-import settings
 import tasks
 import web
+import ./built_server { client, staff_token, start }
 
 const parties = 50
 const committees = 100
 const wishes = 500
 const conditions = 8
-const staff_token = "the-clerks-long-token"
-
-// Starts the server, and waits until it says that it's ready.
-fn start() -> exec.Child {
-  program = settings.program("PROGRAM") else panic("PROGRAM isn't set")
-  options = exec.Start {
-    output: :pipe,
-    error: :inherit,
-    env: [exec.Variable { name: "STAFF_TOKENS", value: "clerk:{staff_token}" }],
-    overrides: exec.any_environment(),
-  }
-
-  :started(server) = exec.start(program, options) else panic("the server didn't start")
-  if Exec.stream(server, :output)?.next() is none { panic("the server didn't start") }
-  server
-}
-
-fn client(token: Str) -> web.Client {
-  url = settings.url("URL") else panic("URL isn't set")
-  web.Client { site: web.site(url), auth: web.bearer_from_secret(copy token, url) }
-}
 
 fn code(number: Int) -> Text { number.zero_pad(40) }
 
