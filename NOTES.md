@@ -20,9 +20,10 @@
 14. In a follow-up, a held post counts as if its party had picked it. So rules 1 to 4 and 9 hold of the held posts and the new picks together, though only the new picks are turns, or need a wish.
 15. A party's side changes only when staff say so, and then lasts through later follow-ups until they change it again.
 16. A change of sides never alters an earlier round's terms, result or what-if.
+17. Each key that's issued has exactly one true entry in its round's record, which is never changed or lost, even in a crash. The record doesn't depend on the log, and shows nothing of a key. Keys from releases before the record have no entries.
 
 ## Other rules
-- Staff are trusted with the keys. The receipts and the audit lines are the check on them.
+- Staff are trusted with the keys. The receipts, the record of keys and the audit lines are the check on them.
 - No pick is held back for a later one's sake, even if a reserved post then stays vacant.
 - A post has `gone` whoever holds it, even the wishing party.
 - A post that isn't held, and that no list asks for, is vacant at closing.

@@ -49,10 +49,17 @@ KeyIndexes is store.Indexes<PartyRef, PartyKey> {
   fn add_keys(edit self, _party: PartyRef, key: PartyKey) { @hash.add_unique(key.hash) }
 }
 
+// The record of a key's issue. `clerk` is the name of the staff token.
+pub data KeyEntry { party: Size, clerk: Text, issued_at: Moment }
+
+// A round's id, and how many entries it had before this one. The clock can't disturb that order.
+pub type EntryRef = (Text, Int)
+
 pub type State {
   pub rounds: store.Table<Text, Round, store.InMemory, RoundIndexes> = store.Table(),
   pub keys: store.Table<PartyRef, PartyKey, store.InMemory, KeyIndexes> = store.Table(),
   pub lists: store.Table<PartyRef, SealedList> = store.Table(),
+  pub key_entries: store.Table<EntryRef, KeyEntry> = store.Table(),
 }
 
 pub State is store.Tables
@@ -70,6 +77,8 @@ pub fn State.follow_up_of(self, id: Str) -> Text? {
   (found, _) = try @rounds.find(it => it.follows, id)
   found
 }
+
+pub fn State.next_key_entry(self, id: Str) -> EntryRef { (id, @key_entries.count_under(id)) }
 
 // Each party's wishes, in the order of the terms. A party that sealed no list has none.
 pub fn State.unseal_lists(self, id: Str, terms: Terms) -> List<List<Wish>> {
@@ -109,7 +118,7 @@ pub State is saved_state.Stored {
 
   fn rules(before: State, after: State, edit tx: Tx) {
     // A new table won't compile until it's listed here.
-    State { rounds, keys, lists } = after
+    State { rounds, keys, lists, key_entries } = after
 
     opens_soundly = rounds.all_changes(before.rounds, (_, old_round, new_round) => {
       round = new_round else return true
@@ -205,6 +214,29 @@ pub State is saved_state.Stored {
     by_staff = keys.all_changes(before.keys, (_, _, _) => access.is_by_staff(tx))
     kept_by_staff = tx.keeps_rule("only staff issue keys", by_staff)
     proved require kept_by_staff
+
+    is_recorded = keys.all_changes(before.keys, ((id, party), _, _) => {
+      next = before.next_key_entry(id)
+      not before.key_entries.has(next)
+        and key_entries.get(next) == KeyEntry { party, clerk: tx.user_id, issued_at: tx.now }
+    })
+
+    kept_recorded = tx.keeps_rule("each key is saved with a true entry", is_recorded)
+    proved require kept_recorded
+
+    is_only_for_keys = key_entries.all_changes(
+      before.key_entries,
+      ((id, at), old_entry, new_entry) => {
+        entry = new_entry else return false
+        old_entry is none
+          and (id, at) == before.next_key_entry(id)
+          and keys.get((id, entry.party)) != before.keys.get((id, entry.party))
+      },
+    )
+
+    kept_entries =
+      tx.keeps_rule("an entry is added only for a new key, and never changes", is_only_for_keys)
+    proved require kept_entries
 
     by_own_party =
       lists.all_changes(before.lists, ((id, party), _, _) => access.may_seal(tx, id, party))

@@ -68,11 +68,53 @@ test "only staff withdraw a round, before its closing time" {
     == (user_id == "clerk" and now == in_time)
 }
 
+const true_entry = KeyEntry { party: 0, clerk: "clerk", issued_at: in_time }
+
 test "only staff issue keys" {
   user_id = each("clerk", "party:r:0", "")
-  key = PartyKey { hash: "ab" }
-  expect is_allowed(:open, user_id, in_time, state => state.keys.put(("r", 0), key))
-    == (user_id == "clerk")
+  expect is_allowed(:open, user_id, in_time, state => {
+    state.keys.put(("r", 0), PartyKey { hash: "ab" })
+    state.key_entries.put(("r", 0), KeyEntry { ..true_entry, clerk: user_id })
+  }) == (user_id == "clerk")
+}
+
+// Whether the rules let a clerk make this edit, once the first party of round "r" has a key.
+fn may_edit_keys(make_edit: fn(edit State)) -> Bool {
+  var before = State {}
+  before.rounds.put("r", round_at(:open))
+  before.keys.put(("r", 0), PartyKey { hash: "ab" })
+  before.key_entries.put(("r", 0), true_entry)
+  allows(before, "clerk", in_time, make_edit)
+}
+
+fn may_replace_key(entries: [(EntryRef, KeyEntry)]) -> Bool {
+  may_edit_keys(state => {
+    state.keys.put(("r", 0), PartyKey { hash: "cd" })
+    for (place, entry) in entries { state.key_entries.put(place, entry) }
+  })
+}
+
+test "each key has exactly one entry, which is the next in its round" {
+  expect may_replace_key([(("r", 1), true_entry)])
+  expect not may_replace_key([])
+  expect not may_replace_key([(("r", 1), true_entry), (("r", 2), true_entry)])
+  expect not may_replace_key([((each("r", "s"), each(-1, 0, 2)), true_entry)])
+}
+
+test "a key's entry has its party, its clerk and its time" {
+  untrue = each(
+    KeyEntry { ..true_entry, party: 1 },
+    KeyEntry { ..true_entry, clerk: "another" },
+    KeyEntry { ..true_entry, issued_at: closing_time },
+  )
+  expect not may_replace_key([(("r", 1), untrue)])
+}
+
+test "an entry is never made up, edited or removed" {
+  expect not may_edit_keys(state => state.key_entries.put(("r", 1), true_entry))
+  expect not may_edit_keys(state => state.key_entries.remove(("r", 0)))
+  edited = KeyEntry { ..true_entry, clerk: "another" }
+  expect not may_replace_key([(("r", 0), edited), (("r", 1), true_entry)])
 }
 
 fn may_seal(stage: Stage, user_id: Str, now: Moment) -> Bool {
