@@ -9,7 +9,7 @@ An HTTP service that shares out a parliament's committee chairs and deputy chair
 
 `STAFF_TOKENS` is a list of `name:token` pairs, with commas between them. `HOST`, `PORT` and `DATA` default to 127.0.0.1, 8080 and the folder data/. Set `HOSTS` to any domain names that it should answer to.
 
-The log goes to standard error. Keep it, since it has an audit line for each of staff's requests to issue a key, with the clerk's name, the round's id and the party's code, and never the key. If the request then fails, a `not done` line follows. Lines can be lost in a crash, or if the log's disk is full.
+The log goes to standard error. It has an audit line for each of staff's requests to issue a key, with the clerk's name, the round's id and the party's code, and never the key. If the request then fails, a `not done` line follows. Lines can be lost in a crash, or if the log's disk is full or its reader stalls. So the check on staff is each round's record of keys, which is saved with the keys themselves.
 
 This runs a round that closes in ten seconds:
 
@@ -109,6 +109,7 @@ curl -s $url/rounds/$next/follow-up -H "$staff" --json '{
 | `POST /rounds/:id/follow-up` | Staff | Opens a round that carries on from this closed one |
 | `POST /rounds/:id/withdraw` | Staff | Calls off a round before its closing time |
 | `POST /rounds/:id/parties/:code/key` | Staff | Issues a party's key, shown once, and ends its earlier one |
+| `GET /rounds/:id/keys` | Staff | Shows the record of every key issued in the round, oldest first, whatever its status |
 | `PUT /rounds/:id/parties/:code/list` | That party | Seals its list, or replaces it, until the closing time |
 | `GET /rounds/:id/parties/:code/list` | That party, staff | Shows the list, after closing |
 | `GET /rounds/:id/receipts` | Anyone | Shows who has sealed a list, when, and how many times |
@@ -121,6 +122,7 @@ curl -s $url/rounds/$next/follow-up -H "$staff" --json '{
 - A party with no wish that can be granted **passes**, and is asked again at the next turn. Each published turn names who passed and who lost a tie. When all pass, the remaining posts are **vacant** (`null`), so a party should list every post that it would accept.
 - A sealing's **`replaces`** is the revision on the party's current receipt, or 0 if it has sealed nothing in this round. A body without it counts as 0, so only a party's first list may leave it out. Any other revision gets 409 `stale_revision`, whose message gives the current one, and the list and its receipt stay as they were.
 - Sealing ignores an `idempotency-key`, so that nobody can test a guess at a list unseen.
+- The **record of keys** is `{"keys": [{"party": "blue", "clerk": "first", "issued_at": "2030-01-01T09:00:00.000Z"}]}`, where `clerk` is the name of the staff token. It shows nothing of a key itself. Keys from releases before the record still work, and have no entries. Once it has an entry, those releases won't start on the data.
 - An **error** is `{"error": code, "message": text}`, with a `field` if one input is at fault.
 - A round has at most 50 parties of 1,000,000 seats, and 100 committees. A list has at most 500 wishes of 8 conditions, and a request at most 1 MiB.
 
@@ -145,6 +147,7 @@ The picking, in any round or follow-up (src/allocation.stet):
 
 The saved data, for every route and job (`State.rules`, which also checks each change as it's made):
 - Only staff open a round, withdraw one or issue a key. A round starts out open, with distinct codes, and is opened or withdrawn only before its closing time.
+- A key is saved only together with one new entry in its round's record, which has its party, its caller's name and the time. No other entry is added, and none is changed or removed.
 - A round is saved as closed only once its time is up, with just its held posts and the picks from its lists. Its terms and held posts never change, and a closing or a withdrawal is final.
 - A follow-up follows a closed round, and has its terms apart from seats and sides. A post is held only by the party that had it there, and no party takes a reserved post with it into the government. No round has two follow-ups that aren't withdrawn.
 - However long a chain of follow-ups is, no post is held twice, no party holds both posts of a committee, and no governing party holds a reserved post. Each closing checks that too.
@@ -159,6 +162,7 @@ What's taken in (`store_round`, `store_follow_up` and `store_list`):
 
 What's shown:
 - A round's terms, closing time, `follows` and `held`, and the receipts, are the stored ones. Its `followed_by` is its follow-up that isn't withdrawn, if it has one.
+- An entry in the record of keys is shown with its stored party, clerk and time.
 - The turns are just the new picks, numbered from 1. Each shows its pick and its quotient, and names just the parties that were ahead and those that lost a tie under the round's rule. No party is said to have passed while it could pick.
 - The `committees` table and the parties' totals agree with the held posts, the new picks and each other. The table never shows one party in both posts of a committee, or a governing party in a reserved post (src/promises.stet).
 - A what-if replays the sealed lists from the same held posts, with just the one seat moved. Its `changes` has each chair and deputy's post that would change hands, and no other.
@@ -178,6 +182,7 @@ The secrecy proof leaves out the library's log lines, the replies to staff's fou
 - That handlers pass on the right caller and inputs, reading and writing JSON (where a missing `replaces` becomes 0), a round's `status`, and the list of rounds.
 - That a valid withdrawal, key request or read of a list succeeds, and that a round does close on time and survives crashes, disk faults and races.
 - That staff's writes give no list away, and that sealing ignores an `idempotency-key`.
+- That the record of keys is sent whole and in order, names the staff token, and outlasts crashes and a stalled log.
 - That the audit line for a key names its party, and that the key isn't logged.
 - Which refusal a list or a follow-up gets, its `field`, and the revision in `stale_revision`'s message.
 - The order of `held`, and the reply to opening a round or a follow-up.

@@ -203,6 +203,7 @@ const statuses_by_route: List<(Text, Text)> = [
   ("GET /rounds/:id/receipts", "200 200 200 200 200"),
   ("GET /rounds/:id/result", "200 200 200 200 200"),
   ("GET /rounds/:id/what-if", "401 403 403 403 200"),
+  ("GET /rounds/:id/keys", "401 403 403 403 200"),
   ("GET /rounds/:id/parties/:code/list", "401 403 403 200 200"),
   ("PUT /rounds/:id/parties/:code/list", "401 403 403 409 403"),
   ("POST /rounds", "401 403 403 403 400"),

@@ -5,6 +5,7 @@ import server/http { SignedIn, Staff }
 import server/saved_state { Tx }
 import ./access
 import ./lists
+import ./party_keys
 import ./results { Move }
 import ./rounds { Paging }
 import ./sealed_list { SealedList }
@@ -59,6 +60,12 @@ pub fn receipts_hide(edit state: State, secret: Secret, id: Str) -> ProofOnly<Bo
   claim result
 
   hides(edit state, secret, stored => lists.receipts_of(stored, id))
+}
+
+pub fn key_entry_hides(edit state: State, secret: Secret, id: Str, at: Int) -> ProofOnly<Bool> {
+  claim result
+
+  hides(edit state, secret, stored => party_keys.entry_at(stored, id, at))
 }
 
 // The saved picks came from the lists, but the report tells no more than they do.
