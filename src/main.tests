@@ -174,6 +174,83 @@ test "only staff read the record of keys, and a request that issues none adds no
   })
 }
 
+test "keys that are issued at once each get an entry, and the last entry's key is the one that works" {
+  with_server(() => {
+    round = open_round()
+    names = ["clerk", "first", "second"]
+    replies = simulate(
+      only: [],
+      () => tasks.map_index(3, at => clerk(names[at]).post("{round}/parties/red/key", "")),
+    )
+
+    entries = keys_in(round)
+    expect entries.sorted() == ["red clerk", "red first", "red second"]
+    for at, reply in replies {
+      holder = as_user("red").with_login(reply, token_at: "key")
+      expect holder.put("{round}/parties/red/list", red_list).status()
+        == if entries.last() == "red {names[at]}" { 200 } else { 401 }
+    }
+  })
+}
+
+test "whatever fails, a key has an entry just when it has replaced the one before" {
+  set_time_limit(120s)
+  with_server(() => {
+    round = open_round()
+    red = whip(round, "red")
+    issuing = simulate(() => clerk("first").post("{round}/parties/red/key", ""))
+    power_loss()
+    start([])
+
+    was_replaced = red.put("{round}/parties/red/list", red_list).status() == 401
+    if issuing.end is :status(201) { expect was_replaced }
+    expect keys_in(round).join(", ")
+      == if was_replaced { "red clerk, red first" } else { "red clerk" }
+  })
+}
+
+// A request for a key is for one of two rounds, and Pink is in neither.
+type KeyStep = asked(is_other_round: Bool, by: Clerk, party: Asked) | clock_set_back | restarted
+type Clerk = first | second
+type Asked = red | blue | pink
+type KeySteps = List<KeyStep> where it.size <= 12
+
+test "whatever happens, each round's record has just its own keys, in the order of their issue" (
+  steps: KeySteps,
+) {
+  set_time_limit(120s)
+  with_server(() => {
+    opened = [open_round(), open_round()]
+    var issued: List<List<Text>> = [[], []]
+    for step in steps {
+      match step {
+        :asked(is_other_round, by, party) => {
+          at = if is_other_round { 1 } else { 0 }
+          reply = clerk(by.name).post("{opened[at]}/parties/{party.name}/key", "")
+          expect reply.status() == if party is :pink { 404 } else { 201 }
+          if party is not :pink { issued[at].push("{party.name} {by.name}") }
+        }
+        :clock_set_back => move_clock(-1h)
+        :restarted => {
+          power_loss()
+          start([])
+        }
+      }
+
+      expect opened.map(round => keys_in(round)) == issued
+    }
+  })
+}
+
+test "a key that's issued once its round has closed or been withdrawn is on record too" {
+  with_server(() => {
+    round = open_round()
+    if each(true, false) { wait(1h) } else { _ = clerk().post("{round}/withdraw", "") }
+    _ = whip(round, "green")
+    expect keys_in(round) == ["green clerk"]
+  })
+}
+
 test "a list that's on its way when its key is replaced isn't sealed" {
   with_server(() => {
     round = open_round()

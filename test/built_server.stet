@@ -1,5 +1,6 @@
 // Helpers for the scripts that run the built server.
 import exec
+import json
 import settings
 import web
 
@@ -23,4 +24,21 @@ pub fn start(take log: exec.Stdio = :inherit) -> exec.Child {
 pub fn client(token: Str) -> web.Client {
   url = settings.url("URL") else panic("URL isn't set")
   web.Client { site: web.site(url), auth: web.bearer_from_secret(copy token, url) }
+}
+
+const terms = `{"tie_rule":"more_seats","parties":[`
+  + `{"code":"red","name":"Red","seats":51,"governing":true},`
+  + `{"code":"blue","name":"Blue","seats":50,"governing":false}],"committees":[`
+  + `{"code":"finance","name":"Finance"},{"code":"health","name":"Health"}]}`
+
+// Opens a round for Red and Blue, and returns its id.
+pub fn open_small_round(staff: web.Client) -> Text {
+  new_round = "\{\"title\":\"Spring\",\"closes_at\":\"{Clock.now() + 1h}\",\"terms\":{terms}}"
+  json.parse(staff.post("/rounds", :bytes("application/json", new_round)).body).at("id").text()
+}
+
+pub fn issue_key(staff: web.Client, id: Str, code: Str) -> Text {
+  reply = staff.post("/rounds/{id}/parties/{code}/key", :empty)
+  if reply.status != 201 { panic("a key wasn't issued") }
+  json.parse(reply.body).at("key").text()
 }

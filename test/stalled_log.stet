@@ -4,18 +4,7 @@ import exec
 import json
 import tasks
 import web
-import ./built_server { client, staff_token, start }
-
-const terms = `{"tie_rule":"more_seats","parties":[`
-  + `{"code":"red","name":"Red","seats":51,"governing":true},`
-  + `{"code":"blue","name":"Blue","seats":50,"governing":false}],"committees":[`
-  + `{"code":"finance","name":"Finance"},{"code":"health","name":"Health"}]}`
-
-fn issue_key(staff: web.Client, id: Str, code: Str) -> Text {
-  reply = staff.post("/rounds/{id}/parties/{code}/key", :empty)
-  if reply.status != 201 { panic("a key wasn't issued") }
-  json.parse(reply.body).at("key").text()
-}
+import ./built_server { client, issue_key, open_small_round, staff_token, start }
 
 // Asks for the finance chair, and returns the reply's status.
 fn seal(party: web.Client, id: Str, code: Str, replaces: Int) -> Int {
@@ -31,8 +20,7 @@ fn seal(party: web.Client, id: Str, code: Str, replaces: Int) -> Int {
 fn main() {
   server = start(log: :pipe)
   staff = client(staff_token)
-  new_round = "\{\"title\":\"Spring\",\"closes_at\":\"{Clock.now() + 1h}\",\"terms\":{terms}}"
-  id = json.parse(staff.post("/rounds", :bytes("application/json", new_round)).body).at("id").text()
+  id = open_small_round(staff)
 
   red = client(issue_key(staff, id, "red"))
   statuses = tasks.map_index(120_000, max_tasks: 16, _ => seal(red, id, "red", replaces: 7))
