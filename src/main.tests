@@ -45,6 +45,21 @@ test "a round with unsound terms is refused" {
   })
 }
 
+test "a committee can't reserve an office twice" {
+  with_server(() => {
+    reserving = red_and_blue.replace(`"Health"`, `"Health","reserved":OFFICES`)
+    for offices in [`["chair","chair"]`, `["deputy","deputy"]`] {
+      refused = clerk().post("/rounds", reserving.replace("OFFICES", offices))
+      expect refused.status() == 400 and refused.text_at("field") == "terms.committees[1].reserved"
+    }
+
+    expect anonymous().get("/rounds").int_at("rounds.size") == 0
+    opened = clerk().post("/rounds", reserving.replace("OFFICES", `["deputy","chair"]`))
+    expect opened.status() == 201
+    expect opened.json_at("terms.committees.1.reserved") == `["deputy","chair"]`
+  })
+}
+
 test "the refusal of a blank name says what's wrong with it" {
   with_server(() => {
     blank = sample_round.replace(each("Spring", "Blue", "Health"), each("", " "))
