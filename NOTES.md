@@ -21,6 +21,7 @@
 15. A party's side changes only when staff say so, and then lasts through later follow-ups until they change it again.
 16. A change of sides never alters an earlier round's terms, result or what-if.
 17. Each key that's issued has exactly one true entry in its round's record, which is never changed or lost, even in a crash. The record doesn't depend on the log, and shows nothing of a key. Keys from releases before the record have no entries.
+18. A new round's terms reserve no office twice. A follow-up takes the earlier round's committees as they are.
 
 ## Other rules
 - Staff are trusted with the keys. The receipts, the record of keys and the audit lines are the check on them.

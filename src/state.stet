@@ -135,6 +135,17 @@ pub State is saved_state.Stored {
     )
     proved require kept_opening
 
+    // A follow-up has to take the earlier round's committees as they are.
+    reserves_once = rounds.all_changes(before.rounds, (_, old_round, new_round) => {
+      round = new_round else return true
+      old_round is not none
+        or round.follows is not none
+        or not round.terms.committees.any(committee => committee.repeats_an_office())
+    })
+
+    kept_offices = tx.keeps_rule("new terms reserve no office twice", reserves_once)
+    proved require kept_offices
+
     carries_on = rounds.all_changes(before.rounds, (_, old_round, new_round) => {
       round = new_round else return true
       if old_round is not none { return true }

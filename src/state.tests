@@ -1,6 +1,7 @@
 // These tests break each rule in `State.rules` on purpose. The routes never do, so nothing else
 // would notice if a rule were weakened.
 import ./samples { chair, sample_terms }
+import ./terms { Office }
 
 const closing_time = Moment.epoch() + 1h
 const in_time = closing_time - 1ms
@@ -49,6 +50,13 @@ test "a new round has distinct codes" {
   same_committee.terms.committees[1].code = "c0"
   expect not may_open(same_party, "clerk", in_time)
   expect not may_open(same_committee, "clerk", in_time)
+}
+
+test "new terms reserve no office twice" {
+  (first, second) = (each(Office.all), each(Office.all))
+  var round = round_at(:open)
+  round.terms.committees[each(0, 1)].reserved = [first, second]
+  expect may_open(round, "clerk", in_time) == (first != second)
 }
 
 test "a round's terms are never edited or removed" {

@@ -51,6 +51,13 @@ pub fn Terms.has_distinct_codes(self) -> Bool {
     and Set.of(@committees.map(committee => committee.code[..])).size == @committees.size
 }
 
+// This isn't part of the type Offices, since rounds were once stored without it.
+pub fn Committee.repeats_an_office(self) -> Bool {
+  claim result == not @reserved.all_distinct(office => office)
+
+  Office.all.any(office => @reserved.count(reserved => reserved == office) > 1)
+}
+
 pub fn Terms.is_same_but_for_seats_and_sides(self, other: Terms) -> Bool {
   Terms { ..self, parties: other.parties } == other
     and @parties.size == other.parties.size
