@@ -1,6 +1,7 @@
 // What a follow-up takes over from the earlier round, given what staff say has changed since.
 import error
 import ./board { Pick }
+import ./refusals { check_entry }
 import ./terms { Code, Office, Post, Seats, Terms }
 
 pub data Vacated { committee: Code, office: Office }
@@ -133,8 +134,4 @@ pub fn check_reserved_posts(terms: Terms, held: [Pick], sides: [NewSide]) {
       "can't govern until its posts that are reserved for the opposition are vacated",
     )
   }
-}
-
-fn check_entry(path: Str, is_sound: Bool, message: Literal) {
-  error.check_field(path, if is_sound { some(()) } else { none }, message)
 }

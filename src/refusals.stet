@@ -1,9 +1,15 @@
-// A refusal whose message holds a value. An error's own message may be logged, so package.stet
-// allows no value in it. This one's travels beside it, and is filled in only for the reply.
+// Refusals that the library has no call for.
 import error
 import json
 import server/http { Request, Response }
 
+// Fails with 400, and `path` as the field, unless that part of the request is sound.
+pub fn check_entry(path: Str, is_sound: Bool, message: Literal) {
+  error.check_field(path, if is_sound { some(()) } else { none }, message)
+}
+
+// This refusal's message holds a value. An error's own message may be logged, so package.stet
+// allows no value in it. This one's travels beside it, and is filled in only for the reply.
 pub fn stale_revision(current: Int) -> error.Error {
   error.with_sentence(
     error.conflict(code: "stale_revision"),

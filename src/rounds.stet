@@ -5,6 +5,7 @@ import server/http { Anyone, Created, Reply, Request, Response, Staff }
 import server/verbs { Verbs }
 import ./access
 import ./board { Pick }
+import ./refusals { check_entry }
 import ./state { database, Round, State }
 import ./terms { Name, Office, Terms }
 
@@ -98,10 +99,18 @@ fn open(caller: Staff<Text>, request: Request, new: NewRound) -> Response {
 
 fn store_round(edit state: State, id: Str, new: NewRound, now: Moment) -> RoundView {
   // A sound round is always accepted, and is stored as staff sent it.
-  claim succeeds == (new.terms.is_unambiguous() and now < new.closes_at)
+  claim succeeds
+    == (new.terms.is_unambiguous()
+      and new.terms.committees.all(committee => not committee.repeats_an_office())
+      and now < new.closes_at)
   claim if succeeds {
     state.rounds.row(id)
       == Round { title: new.title, closes_at: new.closes_at, terms: new.terms, stage: :open }
+  }
+
+  for at, committee in new.terms.committees {
+    path = "terms.committees[{at}].reserved"
+    check_entry(path, not committee.repeats_an_office(), "repeats an office")
   }
 
   error.check(
