@@ -3,8 +3,8 @@ import time
 import server/access_test { Customer }
 import server/request_search
 import server/scenarios {
-  anonymous, as_user, checkpoint, kill, move_clock, power_loss, served_routes, set_disk_fault,
-  start, wait,
+  Reply, anonymous, as_user, checkpoint, kill, move_clock, power_loss, served_routes,
+  set_disk_fault, start, wait,
 }
 import server/two_worlds
 import ./scenes {
@@ -57,6 +57,34 @@ test "a committee can't reserve an office twice" {
     opened = clerk().post("/rounds", reserving.replace("OFFICES", `["deputy","chair"]`))
     expect opened.status() == 201
     expect opened.json_at("terms.committees.1.reserved") == `["deputy","chair"]`
+  })
+}
+
+// Asks for a round that closes at this time, as a follow-up if `earlier` is a round's path.
+fn open_until(closes_at: Str, earlier: Str?) -> Reply {
+  path = earlier
+    else return clerk().post("/rounds", red_and_blue.replace("2027-03-01T10:00:00Z", closes_at))
+
+  clerk().post("{path}/follow-up", "\{\"title\":\"Autumn\",\"closes_at\":\"{closes_at}\"}")
+}
+
+test "a closing time after the year 9999 is refused as malformed, even in a follow-up" {
+  with_server(() => {
+    closed = round_of_chairs()
+    earlier: Str? = if each(false, true) { closed } else { none }
+    for too_late in [
+      "9999-12-31T23:00:00-01:00",
+      "+010000-01-01T00:59:59.000Z",
+      "9999-12-31T23:59:60Z",
+    ] {
+      for refused in [open_until(too_late, earlier), open_until(too_late, "/rounds/unknown")] {
+        expect refused.status() == 400 and refused.text_at("field") == "closes_at"
+      }
+    }
+
+    expect anonymous().get("/rounds").int_at("rounds.size") == 1
+    opened = open_until("9999-12-31T22:59:59-01:00", earlier)
+    expect opened.status() == 201 and opened.text_at("closes_at") == "9999-12-31T23:59:59.000Z"
   })
 }
 
