@@ -22,6 +22,8 @@
 16. A change of sides never alters an earlier round's terms, result or what-if.
 17. Each key that's issued has exactly one true entry in its round's record, which is never changed or lost, even in a crash. The record doesn't depend on the log, and shows nothing of a key. Keys from releases before the record have no entries.
 18. A new round's terms reserve no office twice. A follow-up takes the earlier round's committees as they are.
+19. A new round, even a follow-up, closes before the year 10000 in UTC, so that other programs can read its time.
+20. A stored round is shown as it was published, and can be closed and followed, even if it's from before rules 18 and 19 and breaks them.
 
 ## Other rules
 - Staff are trusted with the keys. The receipts, the record of keys and the audit lines are the check on them.

@@ -12,6 +12,9 @@ import ./wishes { Wish }
 // A closed round's picks begin with its held posts, so they are the whole picture.
 pub type Stage = open | withdrawn | closed(List<Pick>)
 
+// RFC 3339 has four digits for the year, so other programs can't read this time or a later one.
+pub const year_10000 = Moment.from_seconds(253_402_300_800)
+
 // One sharing out of posts, as after an election.
 pub data Round {
   title: Name,
@@ -134,6 +137,14 @@ pub State is saved_state.Stored {
       opens_soundly,
     )
     proved require kept_opening
+
+    is_readable = rounds.all_changes(before.rounds, (_, old_round, new_round) => {
+      round = new_round else return true
+      old_round is not none or round.closes_at < year_10000
+    })
+
+    kept_readable = tx.keeps_rule("a new round closes before the year 10000", is_readable)
+    proved require kept_readable
 
     // A follow-up has to take the earlier round's committees as they are.
     reserves_once = rounds.all_changes(before.rounds, (_, old_round, new_round) => {

@@ -1,5 +1,6 @@
 // These tests break each rule in `State.rules` on purpose. The routes never do, so nothing else
 // would notice if a rule were weakened.
+import time
 import ./samples { chair, sample_terms }
 import ./terms { Office }
 
@@ -57,6 +58,14 @@ test "new terms reserve no office twice" {
   var round = round_at(:open)
   round.terms.committees[each(0, 1)].reserved = [first, second]
   expect may_open(round, "clerk", in_time) == (first != second)
+}
+
+test "a round can open just when an RFC 3339 reader could read its closing time" (off_by: i32) {
+  closes_at = year_10000 + each(-1us, 0us, Duration.from_ms(off_by))
+  is_readable = time.parse("{closes_at}") == closes_at
+  expect may_open(Round { ..round_at(:open), closes_at }, "clerk", in_time) == is_readable
+  expect may_follow(:closed([first_pick]), Round { ..follow_up_at(:open), closes_at })
+    == is_readable
 }
 
 test "a round's terms are never edited or removed" {
