@@ -117,6 +117,7 @@ curl -s $url/rounds/$next/follow-up -H "$staff" --json '{
 | `GET /rounds/:id/what-if?from=&to=` | Staff | Replays a closed round with one member moved, and lists the posts that change hands |
 
 - An **office** is `chair` or `deputy`. A committee's `reserved` offices are for the opposition, and naming one twice gets 400.
+- A **closing time** after the year 9999, in UTC, gets 400 with the `field` `closes_at`, as malformed input does. A round that an earlier release stored with such a time, or with a repeated office, is still shown as it was published.
 - The **tie rule** is `more_seats`, `fewer_seats` or `listed_order`. Any tie that's left goes to the party listed first, so to settle ties by votes or by lot, list the parties in that order.
 - A wish counts only while all of its **conditions** hold. A condition's `state` is `"gone"`, `"free"`, `{"held_by": "red"}` or `{"not_held_by": "red"}`.
 - A party with no wish that can be granted **passes**, and is asked again at the next turn. Each published turn names who passed and who lost a tie. When all pass, the remaining posts are **vacant** (`null`), so a party should list every post that it would accept.
@@ -146,7 +147,7 @@ The picking, in any round or follow-up (src/allocation.stet):
 - No post is given twice, no party has both posts of a committee, and no governing party has a reserved post. That's true of the held posts and the new picks together.
 
 The saved data, for every route and job (`State.rules`, which also checks each change as it's made):
-- Only staff open a round, withdraw one or issue a key. A round starts out open, with distinct codes, and is opened or withdrawn only before its closing time. Unless it's a follow-up, it reserves no office twice.
+- Only staff open a round, withdraw one or issue a key. A round starts out open, with distinct codes and a closing time before the year 10000, and is opened or withdrawn only before its closing time. Unless it's a follow-up, it reserves no office twice.
 - A key is saved only together with one new entry in its round's record, which has its party, its caller's name and the time. No other entry is added, and none is changed or removed.
 - A round is saved as closed only once its time is up, with just its held posts and the picks from its lists. Its terms and held posts never change, and a closing or a withdrawal is final.
 - A follow-up follows a closed round, and has its terms apart from seats and sides. A post is held only by the party that had it there, and no party takes a reserved post with it into the government. No round has two follow-ups that aren't withdrawn.
@@ -155,7 +156,7 @@ The saved data, for every route and job (`State.rules`, which also checks each c
 - A list is changed only by a caller who is signed in as its party, before the closing time of an open round. Each change records its time and adds one to the revision, and no list is removed.
 
 What's taken in (`store_round`, `store_follow_up` and `store_list`):
-- A round with distinct codes, no office reserved twice and a closing time to come is accepted, and stored as it was sent.
+- A round with distinct codes, no office reserved twice and a closing time to come, before the year 10000, is accepted, and stored as it was sent.
 - A follow-up is accepted just when none of its refusals applies. It holds every post of the earlier result that staff didn't vacate, and changes no other round. Each party has the seats and the side that staff sent, or else those that it had in the earlier round. A refusal changes nothing.
 - A party's list is accepted if it's in time, names only the round's committees and parties, and its `replaces` is the current revision. The stored wishes are the ones that it wrote, in its order and with all of their conditions, and are the ones shown after closing.
 - Any other list is refused, and changes nothing. So once a list is sealed, a late copy of it can't undo the party's next one. No other route or job makes a sealed list.

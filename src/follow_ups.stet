@@ -6,7 +6,7 @@ import server/verbs { Verbs }
 import ./access
 import ./board { is_gone, Pick }
 import ./carry_over { NewSeats, NewSide, Vacated }
-import ./rounds { RoundView }
+import ./rounds { ClosingTime, RoundView }
 import ./state { database, Round, State }
 import ./terms { Name, Office, Post, Terms }
 
@@ -16,7 +16,7 @@ pub fn add_routes(edit router: http.Router<Text>) {
 
 data NewFollowUp is Json {
   title: Name,
-  closes_at: Moment,
+  closes_at: ClosingTime,
   vacate: List<Vacated> = [],
   seats: List<NewSeats> = [],
   sides: List<NewSide> = [],

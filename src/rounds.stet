@@ -6,7 +6,7 @@ import server/verbs { Verbs }
 import ./access
 import ./board { Pick }
 import ./refusals { check_entry }
-import ./state { database, Round, State }
+import ./state { database, Round, State, year_10000 }
 import ./terms { Name, Office, Terms }
 
 pub fn add_routes(edit router: http.Router<Text>) {
@@ -87,7 +87,10 @@ pub fn check_closing_time(closes_at: Moment, now: Moment) {
   error.check(now < closes_at, "The closing time has passed.", code: "closes_in_past")
 }
 
-data NewRound is Json { title: Name, closes_at: Moment, terms: Terms }
+// A closing time that staff may ask for. A stored round may have a later one.
+pub type ClosingTime = Moment where it < year_10000, "must be no later than the year 9999, in UTC"
+
+data NewRound is Json { title: Name, closes_at: ClosingTime, terms: Terms }
 
 fn open(caller: Staff<Text>, request: Request, new: NewRound) -> Response {
   database.write(request, caller, (state, tx) => {
