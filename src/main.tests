@@ -4,7 +4,7 @@ import server/access_test { Customer }
 import server/request_search
 import server/scenarios {
   Reply, anonymous, as_user, checkpoint, kill, move_clock, power_loss, served_routes,
-  set_disk_fault, start, wait,
+  set_disk_fault, start, wait, write_file,
 }
 import server/two_worlds
 import ./scenes {
@@ -1486,4 +1486,57 @@ fn after_asking_for_all(held: [Text?], party: Applicant, governs: Bool) -> List<
   }
 
   holders
+}
+
+// The data folder of release b4e5542, which had no record of keys and let in these two rounds. In
+// the second, Red has this key, and has sealed the health chair.
+const old_data = embed "../test/old_data/"
+const far_round = "/rounds/0664921dcac2302af9e55d4462eeae11"
+const twice_reserved = "/rounds/0664921dcaca008cf7aec63fa552dc6c"
+const old_key = "bbff21fd634e99096c84b2cc53cad7de"
+
+fn with_old_data(scene: fn()) {
+  scenarios.run(main, autostart: false, settings: server_settings, () => {
+    for (name, contents) in old_data { write_file("data/{name}", contents) }
+    start([])
+    scene()
+  })
+}
+
+// What that release showed for a round of Red and Blue.
+fn as_published(round: Str, closes_at: Str, reserved: Str) -> Text {
+  red_and_blue
+    .replace(`"title"`, "\"id\":\"{round.trim_prefix("/rounds/")}\",\"title\"")
+    .replace(`"2027-03-01T10:00:00Z"`, "\"{closes_at}\",\"status\":\"open\"")
+    .replace(`"Finance"`, `"Finance","reserved":[]`)
+    .replace(`"Health"`, `"Health","reserved":` + reserved)
+}
+
+test "a stored round that closes after the year 9999 is shown as before, and can be withdrawn" {
+  with_old_data(() => {
+    closes_at = "+010000-01-01T00:59:59.000Z"
+    expect anonymous().get(far_round).body == as_published(far_round, closes_at, "[]")
+    expect anonymous().get("/rounds").text_at("rounds.1.closes_at") == closes_at
+    expect clerk().get("{far_round}/keys").body == `{"keys":[]}`
+    expect clerk().post("{far_round}/withdraw", "").status() == 204
+  })
+}
+
+test "a stored round that reserves an office twice keeps its keys, closes and can be followed" {
+  with_old_data(() => {
+    (round, path) = (twice_reserved, "{twice_reserved}/parties/red/list")
+    shown = anonymous().get(round)
+    expect shown.body == as_published(round, "2027-03-01T10:00:00.000Z", `["chair","chair"]`)
+    expect clerk().get("{round}/keys").body == `{"keys":[]}`
+
+    red = as_user("red").with_header("authorization", "Bearer {old_key}")
+    expect red.put(path, health_list).body == stale_refusal(1)
+    expect red.put(path, replacing("1", finance_list)).int_at("revision") == 2
+    wait(1h)
+    expect turns_in(anonymous().get("{round}/result")) == ["1 red 51 1 finance chair"]
+    expect anonymous().get(follow(round)).json_at("terms") == shown.json_at("terms")
+
+    _ = whip(round, "red")
+    expect keys_in(round) == ["red clerk"] and red.get(path).status() == 401
+  })
 }
