@@ -27,6 +27,7 @@
 
 ## Other rules
 - Staff are trusted with the keys. The receipts, the record of keys and the audit lines are the check on them.
+- The service can't know that a copy of its data is old. Restoring one undoes all that was saved since, so the rules above hold only of the history that the copy has. README.md has to give that limit.
 - No pick is held back for a later one's sake, even if a reserved post then stays vacant.
 - A post has `gone` whoever holds it, even the wishing party.
 - A post that isn't held, and that no list asks for, is vacant at closing.

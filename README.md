@@ -138,6 +138,32 @@ A request is sealed at most once, so a late copy of it can't undo a correction. 
 
 Don't leave sealing to the last second. While a very large round closes, other writes wait, for about two seconds at the limits. That pause can make a last-second list in another round late.
 
+## Copying and restoring the data
+
+**Take a copy after each closing,** once the round's status is `closed`. The service can't know that a copy is old, so restoring one from before a closing can change a published result, with no warning.
+
+To take a sound copy, stop the server with SIGTERM, wait until it has exited, copy the whole data folder, and start it again. A plain copy of a running server's folder may be torn. Nobody can seal a list while it's stopped, so keep clear of any other round's closing time.
+
+```sh
+cp -RLp data copy-2030-01-01  # a folder that doesn't exist yet
+```
+
+Keep the copy on another machine, and as private as the data, since whoever has it can read its lists.
+
+To restore one, stop the server, set its folder aside, and put the whole copy in its place. Never mix the files of two folders. Then start the server with `DATA_THERE=1`, so that it refuses to start on an empty folder.
+
+```sh
+mv data data-set-aside
+cp -RLp copy-2030-01-01 data
+```
+
+The service is then as it was when the copy was taken. Restore the newest, since a copy:
+- **Loses** all that was saved after it: rounds, follow-ups, withdrawals, results, lists and their receipts, and keys and their entries in the record. Those keys get 401.
+- **Brings back** keys that had since been replaced, which work again, and lists that had since been corrected, with their old revisions. So a late copy of a lost sealing can be sealed again. A round that had since closed or been withdrawn is open again.
+- **May publish differently.** A round that's open in the copy closes from the copy's lists, and at once if its time has passed. Its result, receipts and what-ifs may differ from those that were published, and a later follow-up starts from the new result. Even a round that had been withdrawn gets a result, and its lists are opened to their parties and staff.
+
+So try an older copy on a port that only staff can reach, and compare its results with the published ones, before you serve it. For each round that's still open, withdraw it again if it had been withdrawn. Otherwise issue new keys, and have each party check its receipt and seal its list again.
+
 ## What's proved, and what isn't
 
 The picking, in any round or follow-up (src/allocation.stet):
@@ -174,7 +200,7 @@ What's kept secret (src/privacy.stet, src/main.stet and package.stet):
 - Wishes are unsealed only by the closing job, the rule that checks it, and two readers that answer only once the round has closed.
 - None of the service's own code can write to the log, except by a panic's message.
 
-**Where the proofs stop.** They trust the toolchain's store and the machine's clock, and say nothing of a call that panics. Those about what's taken in, shown and kept secret start once a request has been parsed, and end before its change is saved or its reply is written. So a sound request can still fail, as on a full disk.
+**Where the proofs stop.** They trust the toolchain's store and the machine's clock, and say nothing of a call that panics, or of restoring an older copy of the data. Those about what's taken in, shown and kept secret start once a request has been parsed, and end before its change is saved or its reply is written. So a sound request can still fail, as on a full disk.
 
 The secrecy proof leaves out the library's log lines, the replies to staff's four writes, and how long a reply takes. Someone with a party's key can tell a very long list from a short one before closing, by timing many refused sealings.
 
@@ -186,8 +212,9 @@ The secrecy proof leaves out the library's log lines, the replies to staff's fou
 - That the record of keys is sent whole and in order, names the staff token, and outlasts crashes and a stalled log.
 - That the audit line for a key names its party, and that the key isn't logged.
 - Which refusal a round, a list or a follow-up gets, its `field`, and the revision in `stale_revision`'s message.
+- That data from the release before the record of keys still works, and what a restored copy keeps and loses.
 - The order of `held`, and the reply to opening a round or a follow-up.
 
-The sequence is also compared with a separate model, and test/largest_round.stet runs the built server at its limits.
+The sequence is also compared with a separate model, and test/largest_round.stet runs the built server at its limits. slow/long_record.stet, which is run by hand, reads a record of a million keys.
 
 Sealing isn't encryption. Whoever can read the data folder can read the lists. And a party is whoever has its key, which staff issue. So a party should check that the public receipt is the one that it was last sent.

@@ -3,8 +3,8 @@ import time
 import server/access_test { Customer }
 import server/request_search
 import server/scenarios {
-  Reply, anonymous, as_user, checkpoint, kill, move_clock, power_loss, served_routes,
-  set_disk_fault, start, wait, write_file,
+  Reply, anonymous, as_user, checkpoint, kill, main_host, move_clock, power_loss, send_sigterm,
+  served_routes, set_disk_fault, start, wait, write_file,
 }
 import server/two_worlds
 import ./scenes {
@@ -1538,5 +1538,56 @@ test "a stored round that reserves an office twice keeps its keys, closes and ca
 
     _ = whip(round, "red")
     expect keys_in(round) == ["red clerk"] and red.get(path).status() == 401
+  })
+}
+
+// Copies the data as README.md says to. `start(["DATA=copy"])` restores it.
+fn take_copy() {
+  send_sigterm()
+  main_host().edit_disk(disk => {
+    for path, contents in copy disk.files {
+      if path.starts_with("data/") { disk.write_file(path.replace("data/", "copy/"), contents) }
+    }
+  })
+
+  start([])
+}
+
+test "a copy that's taken after closing restores all that was published" {
+  with_server(() => {
+    round = sealed_round()
+    wait(1h)
+    paths = ["", "/result", "/receipts", "/keys", "/parties/red/list"].map(end => "{round}{end}")
+    before = paths.map(path => clerk().get(path).body)
+    take_copy()
+    send_sigterm()
+    start(["DATA=copy"])
+    expect paths.map(path => clerk().get(path).body) == before
+  })
+}
+
+test "an older copy loses, brings back and publishes what README.md warns of" {
+  with_server(() => {
+    (round, withdrawn) = (open_round(red_and_blue), sealed_round())
+    (replaced, path) = (whip(round, "red"), "{round}/parties/red/list")
+    expect replaced.put(path, finance_list).status() == 200
+    take_copy()
+
+    red = whip(round, "red")
+    expect red.put(path, replacing("1", health_list)).status() == 200
+    expect clerk().post("{withdrawn}/withdraw", "").status() == 204
+    wait(1h)
+    expect turns_in(anonymous().get("{round}/result")) == ["1 red 51 1 health chair"]
+    next = follow(round)
+
+    send_sigterm()
+    start(["DATA=copy"])
+    wait(1s)
+    expect turns_in(anonymous().get("{round}/result")) == ["1 red 51 1 finance chair"]
+    expect replaced.get(path).body == finance_list and red.get(path).status() == 401
+    expect keys_in(round) == ["red clerk"]
+    expect anonymous().get("{round}/receipts").int_at("receipts.0.revision") == 1
+    expect turns_in(anonymous().get("{withdrawn}/result")) == sample_turns
+    expect anonymous().get(next).status() == 404
   })
 }
