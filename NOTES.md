@@ -1,7 +1,7 @@
 # Notes
 
 ## Open questions
-- **What should happen when a party joins the government while it holds a reserved post?** The ticket on `sides` doesn't say. Keeping the post would break rules 4 and 14, and taking it away unasked would break rule 12. So for now the follow-up is refused, unless it also vacates that post. If such a party should serve out its term, or lose the post automatically, one of those rules has to change.
+None.
 
 ## Rules that must always hold
 1. A turn goes to the party with the highest seats / (posts so far + 1), of those whose lists ask for something that they can have. Fractions are compared exactly, and only the published rule settles a tie.
@@ -27,14 +27,17 @@
 
 ## Other rules
 - Staff are trusted with the keys. The receipts, the record of keys and the audit lines are the check on them.
-- The service can't know that a copy of its data is old. Restoring one undoes all that was saved since, so the rules above hold only of the history that the copy has. README.md has to give that limit.
+- The clock is trusted, so a closing stands even if the clock was fast.
+- Whoever can read the data folder, or a copy of it, is trusted with the lists.
+- Secrecy (rule 5) doesn't cover what timing shows of a list's length.
+- The service can't know that a copy of its data is old. Restoring one undoes all that was saved since, so the rules that must always hold cover only the history that the copy has. README.md has to give that limit.
 - No pick is held back for a later one's sake, even if a reserved post then stays vacant.
 - A post has `gone` whoever holds it, even the wishing party.
 - A post that isn't held, and that no list asks for, is vacant at closing.
 - Lists stay private after closing: only a list's party and staff can read it. The what-if is for staff alone.
 - Staff choose the tie rule for each round.
 - A round's terms and closing time can't be amended. To correct them, staff withdraw the round and open another. A withdrawn round stays on show, and its lists are never opened.
-- A list's time is the millisecond at which its turn to be saved comes, once all of it has arrived. At the closing time exactly, it is late.
+- A list counts from when it's saved, and not from when it arrives. Its time is the millisecond at which its turn to be saved comes, once all of it has arrived. At the closing time exactly, it is late.
 - A round's `status` is `open` until its picks are saved, which a full disk can delay. It takes no list meanwhile.
 - A party that sealed no list, or has no seats, gets no new posts. It keeps those that it holds.
 - A wish that can never be granted, such as a governing party's for a reserved post, is accepted and skipped.
@@ -42,10 +45,13 @@
 - A what-if keeps every list as it was sealed, and every party on its side of the house.
 - Every other refusal of a list comes before `stale_revision`, which is the same whether or not the wishes match the sealed ones.
 - A `replaces` that's null, has an exponent or is over 2^63 - 1 gets 400, like one that's negative or isn't a whole number.
+- A key can be issued whatever its round's status, and gets an entry as any other does. The record is in the order of issue, even if the clock was set back.
 - A party's revision carries on when its key is replaced.
 - A follow-up in which no post is held shows `held` as `[]`. A withdrawn one still shows its `follows`, its `held`, its seats and its sides.
 - The `field` for a bad entry in `vacate`, `seats` or `sides` is the whole entry, such as `vacate[1]`. It's the first bad one, with the lists in that order, and of a repeated pair it's the later.
 - A repeated office is refused before `repeated_code` and `closes_in_past`, and its `field` is that of the first such committee.
 - A `vacate`, `seats` or `sides` that is null gets 400, like any list that is null.
 - `nothing_vacant` asks only whether every post would be held. A follow-up opens even if no party could take what's vacant.
-- The refusal for a governing party that would hold a reserved post comes after every other. It's a 400, whose `field` is the first such party's entry in `sides`.
+- A change of sides waits for a vacancy, since a follow-up needs one.
+- A closed follow-up is final. A mistake in it can be put right only by following it.
+- A party can't join the government until staff vacate its reserved posts. That refusal comes after every other. It's a 400, whose `field` is the first such party's entry in `sides`.
