@@ -50,6 +50,7 @@ None.
 - A follow-up in which no post is held shows `held` as `[]`. A withdrawn one still shows its `follows`, its `held`, its seats and its sides.
 - The `field` for a bad entry in `vacate`, `seats` or `sides` is the whole entry, such as `vacate[1]`. It's the first bad one, with the lists in that order, and of a repeated pair it's the later.
 - A repeated office is refused before `repeated_code` and `closes_in_past`, and its `field` is that of the first such committee.
+- While the clock is past the year 9999, no round or follow-up can be opened, since none could meet rule 19.
 - A `vacate`, `seats` or `sides` that is null gets 400, like any list that is null.
 - `nothing_vacant` asks only whether every post would be held. A follow-up opens even if no party could take what's vacant.
 - A change of sides waits for a vacancy, since a follow-up needs one.

@@ -68,6 +68,19 @@ test "a round can open just when an RFC 3339 reader could read its closing time"
     == is_readable
 }
 
+// A scene's clock can't reach such a time.
+test "a stored round that closes after the year 9999 can still close, and be followed" {
+  far = Round { ..round_at(:open), closes_at: year_10000 + 1h }
+  closed = Round { ..far, stage: :closed([]) }
+  var before = State {}
+  before.rounds.put("r", far)
+  expect allows(before, "", far.closes_at, state => state.rounds.put("r", closed))
+
+  before.rounds.put("r", closed)
+  next = Round { ..round_at(:open), follows: "r" }
+  expect allows(before, "clerk", in_time, state => state.rounds.put("new", next))
+}
+
 test "a round's terms are never edited or removed" {
   var edited = round_at(:open)
   edited.terms.tie_rule = :fewer_seats
