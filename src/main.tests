@@ -7,16 +7,15 @@ import server/scenarios {
   served_routes, set_disk_fault, start, wait, write_file,
 }
 import server/two_worlds
-import ./scenes {
+import ./scenes/helpers {
   clerk, deputies, finance_list, follow, follow_up, government_of, health_list, held_in, keys_in,
-  list_of, open_round, red_and_blue, red_list, refusal_to_follow, replacing, round_of_chairs,
-  sample_round, sample_turns, seal, seal_for_all, sealed_round, seating, server_settings, siding,
-  totals_in, turns_in, two_party_round, vacating, wait_until_closing_in, whip,
+  list_of, open_round, overdue, red_and_blue, red_list, refusal_to_follow, replacing,
+  round_of_chairs, sample_round, sample_turns, seal, seal_for_all, sealed_round, seating,
+  server_settings, siding, stale_refusal, totals_in, turns_in, two_party_round, vacating,
+  wait_until_closing_in, whip, with_server,
 }
 
 with scenarios
-
-fn with_server(scene: fn()) { scenarios.run(main, settings: server_settings, scene) }
 
 test "only staff open a round" {
   with_server(() => {
@@ -867,10 +866,6 @@ test "however late or often a list arrives, it replaces only the revision that i
   })
 }
 
-fn stale_refusal(current: Int) -> Text {
-  `{"error":"stale_revision","message":"The list's current revision is ` + "{current}.\"}"
-}
-
 test "staff can see the effect of a member changing parties, which changes nothing" {
   with_server(() => {
     round = sealed_round()
@@ -1115,8 +1110,6 @@ test "a refused follow-up names the entry at fault, and changes nothing" {
     expect anonymous().get("/rounds").int_at("rounds.size") == 1
   })
 }
-
-fn overdue(request: Str) -> Text { request.replace("2027-03-01", "2027-02-28") }
 
 test "a follow-up with several faults is refused for the first in the published order" {
   with_server(() => {
