@@ -4,15 +4,14 @@ import server/access_test { Customer }
 import server/request_search
 import server/scenarios {
   Reply, anonymous, as_user, checkpoint, kill, main_host, move_clock, power_loss, send_sigterm,
-  served_routes, set_disk_fault, start, wait, write_file,
+  served_routes, start, wait, write_file,
 }
-import server/two_worlds
 import ./scenes/helpers {
   clerk, deputies, finance_list, follow, follow_up, government_of, health_list, held_in, keys_in,
   list_of, open_round, overdue, red_and_blue, red_list, refusal_to_follow, replacing,
   round_of_chairs, sample_round, sample_turns, seal, seal_for_all, sealed_round, seating,
-  server_settings, siding, stale_refusal, totals_in, turns_in, two_party_round, vacating,
-  wait_until_closing_in, whip, with_server,
+  server_settings, siding, stale_refusal, totals_in, turns_in, two_party_round, vacating, whip,
+  with_server,
 }
 
 with scenarios
@@ -123,23 +122,6 @@ test "staff can withdraw a round, but only before its closing time" {
     expect anonymous().get(early).text_at("status") == "withdrawn"
     wait(1h)
     expect clerk().post("{late}/withdraw", "").text_at("error") == "not_open"
-  })
-}
-
-test "an overdue round takes no withdrawal and no list, even before its picks are saved" {
-  with_server(() => {
-    round = sealed_round()
-    red = whip(round, "red")
-    wait_until_closing_in(1s)
-    set_disk_fault(:full)
-    wait(5m)  // By now, the tries to close it are far apart.
-    set_disk_fault(:ok)
-
-    expect clerk().post("{round}/withdraw", "").text_at("error") == "not_open"
-    expect red.put("{round}/parties/red/list", list_of([])).text_at("error") == "not_open"
-    expect anonymous().get("{round}/result").text_at("error") == "not_closed"
-    wait(2m)
-    expect turns_in(anonymous().get("{round}/result")) == sample_turns
   })
 }
 
@@ -512,20 +494,6 @@ test "a party that has sealed nothing has no revision to replace" {
   })
 }
 
-test "a stale revision gets the same refusal whether or not the wishes match the sealed ones" {
-  with_server(() => {
-    round = two_party_round()
-    (red, path) = (whip(round, "red"), "{round}/parties/red/list")
-    expect red.put(path, health_list).int_at("revision") == 1
-    for guess in [health_list, finance_list] {
-      refused = red.put(path, replacing("0", guess))
-      expect refused.status() == 409 and refused.body == stale_refusal(1)
-    }
-
-    expect red.put(path, replacing("1", finance_list)).int_at("revision") == 2
-  })
-}
-
 test "of two lists that replace the same revision at once, just one is sealed, and it counts" {
   with_server(() => {
     round = two_party_round()
@@ -602,183 +570,6 @@ test "every other refusal comes before a stale revision's" {
     wait(1h)
     late = red.put(path, stale)
     expect late.status() == 409 and late.text_at("error") == "not_open"
-  })
-}
-
-test "a round closes by itself at its time, unless it was withdrawn" {
-  with_server(() => {
-    (round, withdrawn) = (open_round(), open_round())
-    _ = clerk().post("{withdrawn}/withdraw", "")
-    wait(59m)
-    expect anonymous().get(round).text_at("status") == "open"
-    wait(1m)
-    expect anonymous().get(round).text_at("status") == "closed"
-    expect anonymous().get(withdrawn).text_at("status") == "withdrawn"
-  })
-}
-
-test "a round closes once a stopped server is back, and no clock can reopen it" {
-  with_server(() => {
-    round = open_round()
-    kill()
-    wait(2h)
-    start([])
-    wait(1s)
-    move_clock(-2h)
-    expect anonymous().get(round).text_at("status") == "closed"
-    expect whip(round, "red").put("{round}/parties/red/list", list_of([])).status() == 409
-  })
-}
-
-test "the sequence is published at closing, with its passes, ties and vacancies" {
-  with_server(() => {
-    round = sealed_round()
-    expect clerk().get("{round}/result").text_at("error") == "not_closed"
-    wait(1h)
-    published = anonymous().get("{round}/result")
-    expect turns_in(published) == sample_turns
-    expect published.json_at("turns.0.passed") == `["red"]`
-    expect published.json_at("turns.1.passed") == "[]"
-    expect published.json_at("turns.2.won_tie_against") == `["green"]`
-    expect published.json_at("turns.4.passed") == `["red"]`
-    expect published.json_at("turns.4.won_tie_against") == "[]"
-    expect published.json_at("committees.2")
-      == `{"committee":"audit","chair":"green","deputy":null}`
-    expect published.json_at("parties.1") == `{"party":"blue","seats":4,"posts":2}`
-  })
-}
-
-test "the result follows the round's own tie rule, and shows the whole table" {
-  with_server(() => {
-    round = sealed_round(sample_round.replace("more_seats", "fewer_seats"))
-    wait(1h)
-    published = anonymous().get("{round}/result")
-    expect published.json_at("turns.2")
-      == `{"turn":3,"party":"green","seats":3,"divisor":1,"committee":"audit","office":"chair",`
-        + `"passed":[],"won_tie_against":["red"]}`
-    expect published.json_at("committees")
-      == `[{"committee":"finance","chair":"blue","deputy":"red"},`
-        + `{"committee":"health","chair":"red","deputy":"blue"},`
-        + `{"committee":"audit","chair":"green","deputy":null}]`
-    expect published.json_at("parties")
-      == `[{"party":"red","seats":6,"posts":2},{"party":"blue","seats":4,"posts":2},`
-        + `{"party":"green","seats":3,"posts":1}]`
-  })
-}
-
-test "whatever fails at closing, the same sequence is published" {
-  set_time_limit(120s)
-  with_server(() => {
-    round = sealed_round()
-    wait_until_closing_in(1s)
-    simulate(() => wait(2s))
-    wait(2m)
-    expect turns_in(anonymous().get("{round}/result")) == sample_turns
-  })
-}
-
-test "a list that races the closing counts if and only if it was accepted" {
-  with_server(() => {
-    round = open_round()
-    (red, path) = (whip(round, "red"), "{round}/parties/red/list")
-    expect red.put(path, list_of(["finance chair"])).status() == 200
-    wait_until_closing_in(each(50ms, 1ms, 0ms))
-    status = simulate(only: [], () => red.put(path, replacing("1", health_list)).status())
-    wait(1s)
-    turns = turns_in(anonymous().get("{round}/result")).join(", ")
-    expect (status, turns[..]) is (200, "1 red 6 1 health chair") | (409, "1 red 6 1 finance chair")
-  })
-}
-
-test "nobody reads a list before closing, and then only its party and staff do" {
-  with_server(() => {
-    round = sealed_round()
-    path = "{round}/parties/red/list"
-    readers = [whip(round, "red"), clerk()]
-    rivals = [whip(round, "blue"), whip(open_round(), "red")]
-    for reader in readers { expect reader.get(path).text_at("error") == "not_closed" }
-    wait(1h)
-    for reader in readers { expect reader.get(path).body == red_list }
-    for rival in rivals { expect rival.get(path).status() == 403 }
-    expect anonymous().get(path).status() == 401
-  })
-}
-
-test "the lists of a withdrawn round stay sealed" {
-  with_server(() => {
-    round = sealed_round()
-    _ = clerk().post("{round}/withdraw", "")
-    wait(1h)
-    expect clerk().get("{round}/parties/red/list").status() == 409
-  })
-}
-
-test "outsiders can't learn a wish that was never granted" {
-  set_time_limit(5m)
-  two_worlds.run(with_server, worlds => {
-    round = open_round()
-    (red, path) = (whip(round, "red"), "{round}/parties/red/list")
-    _ = worlds.secretly_either(
-      owner: red,
-      outsiders: [whip(round, "blue"), anonymous()],
-      () => red.put(path, list_of(["health chair"])),
-      () => red.put(path, list_of(["audit chair", "health chair", "health deputy"])),
-    )
-
-    wait(1h)
-    worlds.also_get([path])
-  })
-}
-
-test "before closing, not even staff can learn what a list says" {
-  set_time_limit(5m)
-  two_worlds.run(with_server, worlds => {
-    round = open_round()
-    (red, path) = (whip(round, "red"), "{round}/parties/red/list")
-    var is_empty = false
-    _ = worlds.secretly_either(
-      owner: red,
-      outsiders: [clerk()],
-      () => red.put(path, red_list),
-      () => {
-        is_empty = true
-        red.put(path, list_of([]))
-      },
-    )
-
-    expect refusal_to_follow(round, follow_up()) == "409 not_closed"
-
-    // The library wants Red to tell the worlds apart, but not even Red can read its list yet.
-    _ = red.get(if is_empty { "/rounds/unknown" } else { round[..] })
-    worlds.also_get([path, "{round}/what-if?from=red&to=blue"])
-  })
-}
-
-test "staff who issue themselves a party's key can't test a guess by retrying the party's request" {
-  with_server(() => {
-    round = open_round()
-    path = "{round}/parties/red/list"
-    _ = whip(round, "red").with_header("idempotency-key", "first").put(path, red_list)
-
-    impostor = whip(round, "red").with_header("idempotency-key", "first")
-    guess = each(copy red_list, list_of([]))
-    retried = impostor.put(path, guess)
-    expect retried.status() == 409 and retried.body == stale_refusal(1)
-    expect impostor.put(path, replacing("1", guess)).int_at("revision") == 2
-  })
-}
-
-test "staff who kept the key that they issued can't test a guess by retrying the party's request" {
-  with_server(() => {
-    round = open_round()
-    path = "{round}/parties/red/list"
-    key_holder = whip(round, "red").with_header("idempotency-key", "first")
-    _ = key_holder.put(path, red_list)
-
-    guess = each(copy red_list, list_of([]))
-    retried = key_holder.put(path, guess)
-    expect retried.status() == 409 and retried.body == stale_refusal(1)
-    expect key_holder.put(path, replacing("1", guess)).int_at("revision") == 2
   })
 }
 
@@ -863,31 +654,6 @@ test "however late or often a list arrives, it replaces only the revision that i
 
     wait(1h)
     if accepted.last() is some(latest) { expect red.get(path).body == latest }
-  })
-}
-
-test "staff can see the effect of a member changing parties, which changes nothing" {
-  with_server(() => {
-    round = sealed_round()
-    path = "{round}/what-if?from=blue&to=green"
-    expect clerk().get(path).text_at("error") == "not_closed"
-    wait(1h)
-    expect whip(round, "blue").get(path).status() == 403 and anonymous().get(path).status() == 401
-    expect clerk().get("{round}/what-if?from=blue&to=pink").text_at("field") == "to"
-
-    effect = clerk().get(path)
-    expect turns_in(effect, "result.") == [
-      "1 green 4 1 health chair",
-      "2 blue 3 1 finance chair",
-      "3 red 6 1 finance deputy",
-      "4 green 4 2 audit chair",
-      "5 blue 3 2 health deputy",
-    ]
-
-    expect effect.json_at("changes")
-      == `[{"committee":"health","office":"chair","actual":"red","would_be":"green"}]`
-    expect turns_in(anonymous().get("{round}/result")) == sample_turns
-    expect anonymous().get(round).int_at("terms.parties.1.seats") == 4
   })
 }
 

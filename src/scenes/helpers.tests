@@ -1,6 +1,5 @@
 // The tests in this folder run the real server on a simulated network, disk and clock, with a file
 // for each subject. A helper is here if more than one file uses it, and otherwise in its own file.
-import time
 import server/scenarios { Reply, TestClient, anonymous, as_user, wait }
 import ../main
 
@@ -87,11 +86,6 @@ pub fn siding(sides: [Str]) -> Text {
 }
 
 // ## Taking a step
-
-pub fn wait_until_closing_in(left: Duration) {
-  closes_at = time.parse("2027-03-01T10:00:00Z") else panic("it's a valid time")
-  wait(closes_at - left - Clock.now())
-}
 
 // Opens a round, and returns its path.
 pub fn open_round(new_round: Str = sample_round) -> Text {
