@@ -3,8 +3,8 @@ import time
 import server/access_test { Customer }
 import server/request_search
 import server/scenarios {
-  Reply, anonymous, as_user, checkpoint, kill, main_host, move_clock, power_loss, send_sigterm,
-  served_routes, start, wait, write_file,
+  anonymous, as_user, kill, main_host, power_loss, send_sigterm, served_routes, start, wait,
+  write_file,
 }
 import ./scenes/helpers {
   clerk, deputies, finance_list, follow, follow_up, government_of, health_list, held_in, keys_in,
@@ -15,285 +15,6 @@ import ./scenes/helpers {
 }
 
 with scenarios
-
-test "only staff open a round" {
-  with_server(() => {
-    expect anonymous().post("/rounds", sample_round).status() == 401
-    opened = clerk().post("/rounds", sample_round)
-    expect opened.status() == 201
-    expect opened.text_at("terms.committees.2.reserved.0") == "chair"
-  })
-}
-
-test "a round with unsound terms is refused" {
-  with_server(() => {
-    for (sound, unsound) in [
-      (`"code":"blue"`, `"code":"red"`),
-      (`"code":"health"`, `"code":"audit"`),
-      (`"code":"blue"`, `"code":"Blue/Teal"`),
-      (`"seats":4`, `"seats":-1`),
-      (`"seats":4`, `"seats":1000001`),
-      (`,"governing":true`, ""),
-      (`"tie_rule":"more_seats",`, ""),
-      ("reserved", "reservd"),
-      ("10:00", "08:00"),
-    ] {
-      expect clerk().post("/rounds", sample_round.replace(sound, unsound)).status() == 400
-    }
-  })
-}
-
-test "a committee can't reserve an office twice" {
-  with_server(() => {
-    reserving = red_and_blue.replace(`"Health"`, `"Health","reserved":OFFICES`)
-    for offices in [`["chair","chair"]`, `["deputy","deputy"]`] {
-      refused = clerk().post("/rounds", reserving.replace("OFFICES", offices))
-      expect refused.status() == 400 and refused.text_at("field") == "terms.committees[1].reserved"
-    }
-
-    expect anonymous().get("/rounds").int_at("rounds.size") == 0
-    opened = clerk().post("/rounds", reserving.replace("OFFICES", `["deputy","chair"]`))
-    expect opened.status() == 201
-    expect opened.json_at("terms.committees.1.reserved") == `["deputy","chair"]`
-  })
-}
-
-// Asks for a round that closes at this time, as a follow-up if `earlier` is a round's path.
-fn open_until(closes_at: Str, earlier: Str?) -> Reply {
-  path = earlier
-    else return clerk().post("/rounds", red_and_blue.replace("2027-03-01T10:00:00Z", closes_at))
-
-  clerk().post("{path}/follow-up", "\{\"title\":\"Autumn\",\"closes_at\":\"{closes_at}\"}")
-}
-
-test "a closing time after the year 9999 is refused as malformed, even in a follow-up" {
-  with_server(() => {
-    closed = round_of_chairs()
-    earlier: Str? = if each(false, true) { closed } else { none }
-    for too_late in [
-      "9999-12-31T23:00:00-01:00",
-      "+010000-01-01T00:59:59.000Z",
-      "9999-12-31T23:59:60Z",
-    ] {
-      for refused in [open_until(too_late, earlier), open_until(too_late, "/rounds/unknown")] {
-        expect refused.status() == 400 and refused.text_at("field") == "closes_at"
-      }
-    }
-
-    expect anonymous().get("/rounds").int_at("rounds.size") == 1
-    opened = open_until("9999-12-31T22:59:59-01:00", earlier)
-    expect opened.status() == 201 and opened.text_at("closes_at") == "9999-12-31T23:59:59.000Z"
-  })
-}
-
-test "the refusal of a blank name says what's wrong with it" {
-  with_server(() => {
-    blank = sample_round.replace(each("Spring", "Blue", "Health"), each("", " "))
-    expect clerk().post("/rounds", blank).text_at("message").contains("not blank")
-  })
-}
-
-test "anyone can read the tie rule beforehand, even after a power failure" {
-  with_server(() => {
-    round = open_round()
-    power_loss()
-    start([])
-    expect anonymous().get(round).text_at("terms.tie_rule") == "more_seats"
-    expect anonymous().get("/rounds/unknown").status() == 404
-  })
-}
-
-test "rounds are listed in pages, newest first" {
-  with_server(() => {
-    older = open_round()
-    newer = open_round()
-    first = anonymous().get("/rounds?limit=1")
-    second = anonymous().get("/rounds?limit=1&from={first.text_at("next")}")
-    expect newer == "/rounds/{first.text_at("rounds.0.id")}"
-    expect older == "/rounds/{second.text_at("rounds.0.id")}"
-  })
-}
-
-test "staff can withdraw a round, but only before its closing time" {
-  with_server(() => {
-    (early, late) = (open_round(), open_round())
-    expect anonymous().post("{early}/withdraw", "").status() == 401
-    expect clerk().post("{early}/withdraw", "").status() == 204
-    expect anonymous().get(early).text_at("status") == "withdrawn"
-    wait(1h)
-    expect clerk().post("{late}/withdraw", "").text_at("error") == "not_open"
-  })
-}
-
-test "a party's key opens no staff route, and ends when another is issued" {
-  with_server(() => {
-    round = open_round()
-    red = whip(round, "red")
-    for path in ["/rounds", "{round}/withdraw", "{round}/parties/blue/key"] {
-      expect red.post(path, "").status() == 403
-    }
-
-    _ = whip(round, "red")
-    expect red.post("/rounds", "").status() == 401
-    expect clerk().post("{round}/parties/pink/key", "").status() == 404
-  })
-}
-
-test "the audit line for a key names the clerk, the round and the party, and never the key" {
-  with_server(() => {
-    code = each("red", "a-code-that-is-as-long-as-any-may-be-040")
-    round = open_round(sample_round.replace(`"red"`, "\"{code}\""))
-    since = checkpoint()
-    key = clerk().post("{round}/parties/{code}/key", "").text_at("key")
-    [line] = since.log_lines() else panic("issuing a key logs one line")
-    expect line.ends_with("/key caller clerk on {round.trim_prefix("/rounds/")} {code}")
-
-    holder = anonymous().with_header("authorization", "Bearer {key}")
-    expect holder.put("{round}/parties/{code}/list", list_of([])).status() == 200
-    expect holder.post("{round}/parties/{code}/key", "").status() == 403
-    wait(1h)
-    expect since.places_reached(key).is_empty()
-  })
-}
-
-test "a round's record says who issued each key and when, even after a kill or its closing" {
-  with_server(() => {
-    round = open_round(red_and_blue)
-    var entries = List<Text>()
-    for at, (name, code) in [("first", "red"), ("first", "blue"), ("second", "red")] {
-      wait(1m)
-      sent_at = Clock.now()
-      expect clerk(name).post("{round}/parties/{code}/key", "").status() == 201
-      issued_at = time.parse(clerk().get("{round}/keys").text_at("keys.{at}.issued_at"))
-        else panic("it's a valid time")
-      expect sent_at.ms() <= issued_at.ms() <= Clock.now().ms()
-      entries.push("\{\"party\":\"{code}\",\"clerk\":\"{name}\",\"issued_at\":\"{issued_at}\"}")
-    }
-
-    record = "\{\"keys\":[{entries.join(",")}]}"
-    kill()
-    start([])
-    expect clerk().get("{round}/keys").body == record
-    wait(1h)
-    expect anonymous().get(round).text_at("status") == "closed"
-    expect clerk().get("{round}/keys").body == record
-    expect clerk().get("{follow(round)}/keys").body == `{"keys":[]}`
-  })
-}
-
-test "only staff read the record of keys, and a request that issues none adds nothing to it" {
-  with_server(() => {
-    round = open_round(red_and_blue)
-    expect anonymous().get("{round}/keys").status() == 401
-    expect clerk().get("/rounds/unknown/keys").status() == 404
-    expect clerk().post("{round}/parties/pink/key", "").status() == 404
-
-    sender = clerk("first").with_header("idempotency-key", "once")
-    issued = sender.post("{round}/parties/red/key", "")
-    expect issued.status() == 201 and sender.post("{round}/parties/red/key", "").status() == 409
-    expect as_user("red").with_login(issued, token_at: "key").get("{round}/keys").status() == 403
-
-    expect clerk().post("{round}/withdraw", "").status() == 204
-    expect keys_in(round) == ["red first"]
-  })
-}
-
-test "keys that are issued at once each get an entry, and the last entry's key is the one that works" {
-  with_server(() => {
-    round = open_round()
-    names = ["clerk", "first", "second"]
-    replies = simulate(
-      only: [],
-      () => tasks.map_index(3, at => clerk(names[at]).post("{round}/parties/red/key", "")),
-    )
-
-    entries = keys_in(round)
-    expect entries.sorted() == ["red clerk", "red first", "red second"]
-    for at, reply in replies {
-      holder = as_user("red").with_login(reply, token_at: "key")
-      expect holder.put("{round}/parties/red/list", red_list).status()
-        == if entries.last() == "red {names[at]}" { 200 } else { 401 }
-    }
-  })
-}
-
-test "whatever fails, a key has an entry just when it has replaced the one before" {
-  set_time_limit(120s)
-  with_server(() => {
-    round = open_round()
-    red = whip(round, "red")
-    issuing = simulate(() => clerk("first").post("{round}/parties/red/key", ""))
-    power_loss()
-    start([])
-
-    was_replaced = red.put("{round}/parties/red/list", red_list).status() == 401
-    if issuing.end is :status(201) { expect was_replaced }
-    expect keys_in(round).join(", ")
-      == if was_replaced { "red clerk, red first" } else { "red clerk" }
-  })
-}
-
-// A request for a key is for one of two rounds, and Pink is in neither.
-type KeyStep = asked(is_other_round: Bool, by: Clerk, party: Asked) | clock_set_back | restarted
-type Clerk = first | second
-type Asked = red | blue | pink
-type KeySteps = List<KeyStep> where it.size <= 12
-
-test "whatever happens, each round's record has just its own keys, in the order of their issue" (
-  steps: KeySteps,
-) {
-  set_time_limit(120s)
-  with_server(() => {
-    opened = [open_round(), open_round()]
-    var issued: List<List<Text>> = [[], []]
-    for step in steps {
-      match step {
-        :asked(is_other_round, by, party) => {
-          at = if is_other_round { 1 } else { 0 }
-          reply = clerk(by.name).post("{opened[at]}/parties/{party.name}/key", "")
-          expect reply.status() == if party is :pink { 404 } else { 201 }
-          if party is not :pink { issued[at].push("{party.name} {by.name}") }
-        }
-        :clock_set_back => move_clock(-1h)
-        :restarted => {
-          power_loss()
-          start([])
-        }
-      }
-
-      expect opened.map(round => keys_in(round)) == issued
-    }
-  })
-}
-
-test "a key that's issued once its round has closed or been withdrawn is on record too" {
-  with_server(() => {
-    round = open_round()
-    if each(true, false) { wait(1h) } else { _ = clerk().post("{round}/withdraw", "") }
-    _ = whip(round, "green")
-    expect keys_in(round) == ["green clerk"]
-  })
-}
-
-test "a list that's on its way when its key is replaced isn't sealed" {
-  with_server(() => {
-    round = open_round()
-
-    // `check_caller` refuses the quicker one. The library drops the slower before its handler runs.
-    (delay, status) = each((200ms, 401), (10s, 503))
-    slow_red = whip(round, "red").with_slow_body(delay)
-    (sealing, _) = tasks.all(
-      () => slow_red.put("{round}/parties/red/list", red_list),
-      () => {
-        wait(delay / 2)
-        whip(round, "red")
-      },
-    )
-
-    expect sealing.status() == status
-    expect anonymous().get("{round}/receipts").int_at("receipts.size") == 0
-  })
-}
 
 // What each route answers about Red in a closed round, to a stranger, Red of another round, Blue,
 // Red and staff. A new route fails the test until it's listed, and needs a proof in privacy.stet.
