@@ -165,43 +165,39 @@ test "a party's revision outlasts a new key and a restart" {
   })
 }
 
-test "a late copy of an old list doesn't undo a party's correction" {
+test "a late copy of a list doesn't undo a party's correction, even if it had no `replaces`" {
   with_server(() => {
-    round = two_party_round()
+    has_rival = each(true, false)
+    (first, corrected, wanted, other) = each(
+      (replacing("0", health_list), copy finance_list, "finance", "health"),
+      (copy finance_list, copy health_list, "health", "finance"),
+    )
+
+    round = if has_rival { two_party_round() } else { open_round(red_and_blue) }
     (red, path) = (whip(round, "red"), "{round}/parties/red/list")
-    first = replacing("0", health_list)
     expect red.put(path, first).int_at("revision") == 1
-    correction = red.put(path, replacing("1", finance_list))
+    correction = red.put(path, replacing("1", corrected))
     expect correction.int_at("revision") == 2
 
     wait(1m)
     late = red.put(path, first)
-    expect late.status() == 409 and late.text_at("error") == "stale_revision"
-    expect anonymous().get("{round}/receipts").json_at("receipts.0") == correction.body
-
-    wait(1h)
-    expect anonymous().get("{round}/result").json_at("committees")
-      == `[{"committee":"finance","chair":"red","deputy":null},`
-        + `{"committee":"health","chair":"blue","deputy":null}]`
-    expect red.get(path).body == finance_list
-  })
-}
-
-test "a late copy of a first list that had no `replaces` doesn't undo a correction either" {
-  with_server(() => {
-    round = open_round(red_and_blue)
-    (red, path) = (whip(round, "red"), "{round}/parties/red/list")
-    expect red.put(path, finance_list).int_at("revision") == 1
-    correction = red.put(path, replacing("1", health_list))
-    expect correction.int_at("revision") == 2
-
-    wait(1m)
-    late = red.put(path, finance_list)
     expect late.status() == 409 and late.body == stale_refusal(2)
-    expect anonymous().get("{round}/receipts").json_at("receipts") == "[{correction.body}]"
+    receipts = anonymous().get("{round}/receipts")
+    expect receipts.json_at("receipts.0") == correction.body
+    expect receipts.int_at("receipts.size") == if has_rival { 2 } else { 1 }
 
     wait(1h)
-    expect turns_in(anonymous().get("{round}/result")) == ["1 red 51 1 health chair"]
+    expect red.get(path).body == corrected
+    published = anonymous().get("{round}/result")
+    expect turns_in(published).join(", ")
+      == "1 red 51 1 {wanted} chair" + if has_rival { ", 2 blue 50 1 {other} chair" } else { "" }
+
+    rows = ["finance", "health"].map(code => {
+      chair = if code == wanted { `"red"` } else if has_rival { `"blue"` } else { "null" }
+      "\{\"committee\":\"{code}\",\"chair\":{chair},\"deputy\":null}"
+    })
+
+    expect published.json_at("committees") == "[{rows.join(",")}]"
   })
 }
 
@@ -282,9 +278,14 @@ test "whatever fails, a list that's retried is sealed just once" {
 // ## Generated requests
 
 // A try at sealing Red's list, by anyone who has its key.
-data Sealing { with_new_key: Bool, idempotency_key: RetryKey?, list: SentList }
-type Sealings = List<Sealing> where it.size <= 12
+data Arrival { with_new_key: Bool, idempotency_key: RetryKey?, request: SentRequest }
+type Arrivals = List<Arrival> where it.size <= 12
 type RetryKey = first | second
+
+// A request that's in step replaces the current revision. A guess names one that's off by this
+// much, or has no `replaces`. A copy repeats an earlier request.
+type SentRequest = in_step(SentList) | guessed(SentList, OffBy?) | copied(u8)
+type OffBy = Int where -2 <= it <= 2
 type SentList = conditional | empty | invalid
 
 fn SentList.body(self) -> Text {
@@ -295,58 +296,28 @@ fn SentList.body(self) -> Text {
   }
 }
 
-test "whatever came before, a valid list is sealed in public and an invalid one is refused" (
-  sealings: Sealings,
-) {
-  set_time_limit(120s)
-  with_server(() => {
-    round = open_round()
-    path = "{round}/parties/red/list"
-    var red = whip(round, "red"), accepted = List<Text>()
-    for sealing in sealings {
-      if sealing.with_new_key { red = whip(round, "red") }
-      sender =
-        sealing.idempotency_key.map(key => red.with_header("idempotency-key", key.name)) else red
-      reply = sender.put(path, replacing("{accepted.size}", sealing.list.body()))
-      if sealing.list is :invalid {
-        expect reply.status() == 400
-        continue
-      }
-
-      accepted.push(sealing.list.body())
-      expect reply.status() == 200 and reply.int_at("revision") == accepted.size
-      expect anonymous().get("{round}/receipts").json_at("receipts") == "[{reply.body}]"
-    }
-
-    wait(1h)
-    if accepted.last() is some(latest) { expect red.get(path).body == latest }
-  })
-}
-
-// What reaches the server next: a new request of Red's, or a copy of an earlier one. A new one may
-// say that it replaces the current revision, or one that's off by this much, or say nothing.
-type Arrival = fresh(SentList, OffBy?) | copied(u8)
-type OffBy = Int where -2 <= it <= 2
-type Arrivals = List<Arrival> where it.size <= 12
-
-test "however late or often a list arrives, it replaces only the revision that it names, or 0" (
+test "whatever came before, a list is sealed just when it's valid and replaces the current revision" (
   arrivals: Arrivals,
 ) {
   set_time_limit(120s)
   with_server(() => {
     round = open_round()
-    (red, path) = (whip(round, "red"), "{round}/parties/red/list")
+    path = "{round}/parties/red/list"
+    var red = whip(round, "red"), accepted = List<Text>(), receipt = ""
     var sent: List<(SentList, Int?)> = [(:conditional, 0)]
-    var accepted = List<Text>(), receipt = ""
     for arrival in arrivals {
-      (list, replaces) = match arrival {
-        :fresh(list, off_by) => (list, off_by.map(by => accepted.size + by))
+      (list, replaces) = match arrival.request {
+        :in_step(list) => (list, some(accepted.size))
+        :guessed(list, off_by) => (list, off_by.map(by => accepted.size + by))
         :copied(at) => sent[Int(at) % sent.size]
       }
 
       sent.push((list, replaces))
+      if arrival.with_new_key { red = whip(round, "red") }
+      sender =
+        arrival.idempotency_key.map(key => red.with_header("idempotency-key", key.name)) else red
       reply =
-        red.put(path, replaces.map(named => replacing("{named}", list.body())) else list.body())
+        sender.put(path, replaces.map(named => replacing("{named}", list.body())) else list.body())
       if list is :invalid or (replaces is some(named) and named < 0) {
         expect reply.status() == 400
       } else if (replaces else 0) == accepted.size {

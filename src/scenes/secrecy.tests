@@ -90,30 +90,23 @@ test "a stale revision gets the same refusal whether or not the wishes match the
   })
 }
 
-test "staff who issue themselves a party's key can't test a guess by retrying the party's request" {
+test "staff can't test a guess by retrying a party's request, with the key they issued or a new one" {
   with_server(() => {
     round = open_round()
     path = "{round}/parties/red/list"
-    _ = whip(round, "red").with_header("idempotency-key", "first").put(path, red_list)
+    red = whip(round, "red").with_header("idempotency-key", "first")
+    _ = red.put(path, red_list)
 
-    impostor = whip(round, "red").with_header("idempotency-key", "first")
+    kept_key = each(true, false)
+    impostor = if kept_key {
+      red
+    } else {
+      whip(round, "red").with_header("idempotency-key", "first")
+    }
+
     guess = each(copy red_list, list_of([]))
     retried = impostor.put(path, guess)
     expect retried.status() == 409 and retried.body == stale_refusal(1)
     expect impostor.put(path, replacing("1", guess)).int_at("revision") == 2
-  })
-}
-
-test "staff who kept the key that they issued can't test a guess by retrying the party's request" {
-  with_server(() => {
-    round = open_round()
-    path = "{round}/parties/red/list"
-    key_holder = whip(round, "red").with_header("idempotency-key", "first")
-    _ = key_holder.put(path, red_list)
-
-    guess = each(copy red_list, list_of([]))
-    retried = key_holder.put(path, guess)
-    expect retried.status() == 409 and retried.body == stale_refusal(1)
-    expect key_holder.put(path, replacing("1", guess)).int_at("revision") == 2
   })
 }
