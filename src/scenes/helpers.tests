@@ -37,13 +37,20 @@ pub const red_and_blue = `{"title":"Spring","closes_at":"2027-03-01T10:00:00Z","
   + `{"code":"blue","name":"Blue","seats":50,"governing":false}],"committees":[`
   + `{"code":"finance","name":"Finance"},{"code":"health","name":"Health"}]}}`
 
+// A JSON list with an item for each pair, such as "red 39", whose words fill in $1 and $2.
+fn json_list(template: Str, pairs: [Str]) -> Text {
+  items = pairs.map(pair => {
+    (first, some(second)) = pair.cut(' ') else panic("a pair has two words")
+    template.replace("$1", first).replace("$2", second)
+  })
+
+  "[{items.join(",")}]"
+}
+
 // A list of wishes with no conditions, from posts such as "health chair".
 pub fn list_of(posts: [Str]) -> Text { `{"wishes":` + posts_json(posts) + "}" }
 
-fn posts_json(posts: [Str]) -> Text {
-  entries = posts.map(post => `{"committee":"` + post.replace(" ", `","office":"`) + `"}`)
-  "[{entries.join(",")}]"
-}
+fn posts_json(posts: [Str]) -> Text { json_list(`{"committee":"$1","office":"$2"}`, posts) }
 
 // The same sealing, which now says what revision it replaces. `revision` is JSON.
 pub fn replacing(revision: Str, list: Str) -> Text {
@@ -75,14 +82,12 @@ pub fn vacating(posts: [Str]) -> Text { `"vacate":` + posts_json(posts) }
 
 // The option that gives new counts such as "red 39".
 pub fn seating(counts: [Str]) -> Text {
-  entries = counts.map(count => `{"party":"` + count.replace(" ", `","seats":`) + "}")
-  `"seats":[` + entries.join(",") + "]"
+  `"seats":` + json_list(`{"party":"$1","seats":$2}`, counts)
 }
 
 // The option that gives new sides such as "red false", where the second word is `governing`.
 pub fn siding(sides: [Str]) -> Text {
-  entries = sides.map(side => `{"party":"` + side.replace(" ", `","governing":`) + "}")
-  `"sides":[` + entries.join(",") + "]"
+  `"sides":` + json_list(`{"party":"$1","governing":$2}`, sides)
 }
 
 // ## Taking a step
@@ -137,8 +142,7 @@ pub const sample_turns: List<Text> = [
 // nothing yet.
 pub fn two_party_round() -> Text {
   round = open_round(red_and_blue)
-  both_chairs = list_of(["finance chair", "health chair"])
-  expect whip(round, "blue").put("{round}/parties/blue/list", both_chairs).status() == 200
+  seal(round, "blue", list_of(["finance chair", "health chair"]))
   round
 }
 
@@ -163,12 +167,16 @@ pub fn stale_refusal(current: Int) -> Text {
   `{"error":"stale_revision","message":"The list's current revision is ` + "{current}.\"}"
 }
 
+// A line for each item of the list at this path, with the values of these fields.
+fn lines_in(reply: Reply, path: Str, fields: [Str]) -> List<Text> {
+  List.filled_by(reply.int_at("{path}.size"), at => {
+    fields.map(field => reply.text_at("{path}.{at}.{field}")).join(" ")
+  })
+}
+
 // The turns of the report at this path, which is empty or ends in a dot.
 pub fn turns_in(reply: Reply, path: Str = "") -> List<Text> {
-  List.filled_by(reply.int_at("{path}turns.size"), at => {
-    fields = ["turn", "party", "seats", "divisor", "committee", "office"]
-    fields.map(field => reply.text_at("{path}turns.{at}.{field}")).join(" ")
-  })
+  lines_in(reply, "{path}turns", ["turn", "party", "seats", "divisor", "committee", "office"])
 }
 
 pub fn totals_in(reply: Reply) -> List<Int> {
@@ -176,9 +184,7 @@ pub fn totals_in(reply: Reply) -> List<Int> {
 }
 
 pub fn held_in(reply: Reply) -> List<Text> {
-  List.filled_by(reply.int_at("held.size"), at => {
-    ["committee", "office", "party"].map(field => reply.text_at("held.{at}.{field}")).join(" ")
-  })
+  lines_in(reply, "held", ["committee", "office", "party"])
 }
 
 // The codes of the parties that the round's terms show as governing.
@@ -192,8 +198,5 @@ pub fn government_of(round: Str) -> List<Text> {
 
 // The round's record of keys, with entries such as "red first".
 pub fn keys_in(round: Str) -> List<Text> {
-  reply = clerk().get("{round}/keys")
-  List.filled_by(reply.int_at("keys.size"), at => {
-    ["party", "clerk"].map(field => reply.text_at("keys.{at}.{field}")).join(" ")
-  })
+  lines_in(clerk().get("{round}/keys"), "keys", ["party", "clerk"])
 }

@@ -1,6 +1,9 @@
 // Opening, showing and withdrawing a round.
-import server/scenarios { Reply, anonymous, power_loss, start, wait }
-import ./helpers { clerk, open_round, red_and_blue, round_of_chairs, sample_round, with_server }
+import json
+import server/scenarios { anonymous, power_loss, start, wait }
+import ./helpers {
+  clerk, follow_up, open_round, red_and_blue, round_of_chairs, sample_round, with_server,
+}
 
 with scenarios
 
@@ -55,30 +58,30 @@ test "a committee can't reserve an office twice" {
   })
 }
 
-// Asks for a round that closes at this time, as a follow-up if `earlier` is a round's path.
-fn open_until(closes_at: Str, earlier: Str?) -> Reply {
-  path = earlier
-    else return clerk().post("/rounds", red_and_blue.replace("2027-03-01T10:00:00Z", closes_at))
-
-  clerk().post("{path}/follow-up", "\{\"title\":\"Autumn\",\"closes_at\":\"{closes_at}\"}")
+// The same request for a round or a follow-up, with another closing time.
+fn closing_at(closes_at: Str, request: Str) -> Text {
+  request.replace(json.parse(request).at("closes_at").text(), closes_at)
 }
 
 test "a closing time after the year 9999 is refused as malformed, even in a follow-up" {
   with_server(() => {
     closed = round_of_chairs()
-    earlier: Str? = if each(false, true) { closed } else { none }
+    (path, request) = each(("/rounds", copy red_and_blue), ("{closed}/follow-up", follow_up()))
     for too_late in [
       "9999-12-31T23:00:00-01:00",
       "+010000-01-01T00:59:59.000Z",
       "9999-12-31T23:59:60Z",
     ] {
-      for refused in [open_until(too_late, earlier), open_until(too_late, "/rounds/unknown")] {
+      for refused in [
+        clerk().post(path, closing_at(too_late, request)),
+        clerk().post("/rounds/unknown/follow-up", closing_at(too_late, follow_up())),
+      ] {
         expect refused.status() == 400 and refused.text_at("field") == "closes_at"
       }
     }
 
     expect anonymous().get("/rounds").int_at("rounds.size") == 1
-    opened = open_until("9999-12-31T22:59:59-01:00", earlier)
+    opened = clerk().post(path, closing_at("9999-12-31T22:59:59-01:00", request))
     expect opened.status() == 201 and opened.text_at("closes_at") == "9999-12-31T23:59:59.000Z"
   })
 }
