@@ -26,19 +26,39 @@ pub fn client(token: Str) -> web.Client {
   web.Client { site: web.site(url), auth: web.bearer_from_secret(copy token, url) }
 }
 
-const terms = `{"tie_rule":"more_seats","parties":[`
+// Returns the round's id. `terms` is JSON.
+pub fn open_round(staff: web.Client, title: Str, closes_at: Moment, terms: Str) -> Text {
+  new_round = "\{\"title\":\"{title}\",\"closes_at\":\"{closes_at}\",\"terms\":{terms}}"
+  json.parse(staff.post("/rounds", :bytes("application/json", new_round)).body).at("id").text()
+}
+
+const red_and_blue = `{"tie_rule":"more_seats","parties":[`
   + `{"code":"red","name":"Red","seats":51,"governing":true},`
   + `{"code":"blue","name":"Blue","seats":50,"governing":false}],"committees":[`
   + `{"code":"finance","name":"Finance"},{"code":"health","name":"Health"}]}`
 
-// Opens a round for Red and Blue, and returns its id.
 pub fn open_small_round(staff: web.Client) -> Text {
-  new_round = "\{\"title\":\"Spring\",\"closes_at\":\"{Clock.now() + 1h}\",\"terms\":{terms}}"
-  json.parse(staff.post("/rounds", :bytes("application/json", new_round)).body).at("id").text()
+  open_round(staff, "Spring", Clock.now() + 1h, red_and_blue)
 }
 
 pub fn issue_key(staff: web.Client, id: Str, code: Str) -> Text {
   reply = staff.post("/rounds/{id}/parties/{code}/key", :empty)
   if reply.status != 201 { panic("a key wasn't issued") }
   json.parse(reply.body).at("key").text()
+}
+
+// Sends a list to be sealed, and returns the reply's status.
+pub fn send_list(party: web.Client, id: Str, code: Str, list: Str) -> Int {
+  sealing = web.Request { method: "PUT", body: :bytes("application/json", list) }
+  :response(reply) = party.send("/rounds/{id}/parties/{code}/list", sealing) else {
+    panic("a sealing got no reply")
+  }
+
+  reply.status
+}
+
+// Issues the party a new key, and seals its list with that.
+pub fn seal(staff: web.Client, id: Str, code: Str, list: Str) {
+  party = client(issue_key(staff, id, code))
+  if send_list(party, id, code, list) != 200 { panic("a list wasn't sealed") }
 }

@@ -4,7 +4,7 @@ import exec
 import json
 import tasks
 import web
-import ./built_server { client, staff_token, start }
+import ./built_server { client, open_round, seal, staff_token, start }
 
 const parties = 50
 const committees = 100
@@ -67,13 +67,6 @@ fn follow(staff: web.Client, id: Str, vacated: Size, closes_at: Moment) -> Text 
   reply.at("id").text()
 }
 
-fn seal(staff: web.Client, id: Str, party: Int, list: Str) {
-  issued = staff.post("/rounds/{id}/parties/{code(party)}/key", :empty)
-  sealing = web.Request { method: "PUT", body: :bytes("application/json", list) }
-  _ = client(json.parse(issued.body).at("key").text())
-    .request("/rounds/{id}/parties/{code(party)}/list", sealing)
-}
-
 fn wait_until_closed(staff: web.Client, id: Str, closes_at: Moment) {
   while json.parse(staff.get("/rounds/{id}").body).at("status").text() != "closed" {
     if Clock.now() > closes_at + 20s { panic("the round didn't close") }
@@ -90,7 +83,10 @@ fn check_follow_ups(staff: web.Client, id: Str) {
 
   closes_at = Clock.now() + 5s
   next = follow(staff, id, 1, closes_at)
-  for party in 0..2 { seal(staff, next, party, "\{\"wishes\":{objects(1, post)}}") }
+  for party in 0..2 {
+    seal(staff, next, code(party), "\{\"wishes\":{objects(1, post)}}")
+  }
+
   wait_until_closed(staff, next, closes_at)
   published = json.parse(staff.get("/rounds/{next}/result").body)
   if published.at("turns").items().count() != 1
@@ -103,11 +99,9 @@ fn main() {
   var server = start()
   staff = client(staff_token)
   closes_at = Clock.now() + 15s
-  new_round = "\{\"title\":\"Largest\",\"closes_at\":\"{closes_at}\",\"terms\":{terms()}}"
-  id = json.parse(staff.post("/rounds", :bytes("application/json", new_round)).body).at("id").text()
-
+  id = open_round(staff, "Largest", closes_at, terms())
   for party in 0..parties {
-    seal(staff, id, party, `{"replaces":0,` + list_of(party).trim_prefix(`{`))
+    seal(staff, id, code(party), `{"replaces":0,` + list_of(party).trim_prefix(`{`))
   }
 
   _ = exec.stop(server, :kill, 0s)

@@ -3,18 +3,10 @@
 import exec
 import json
 import tasks
-import web
-import ./built_server { client, issue_key, open_small_round, staff_token, start }
+import ./built_server { client, issue_key, open_small_round, seal, send_list, staff_token, start }
 
-// Asks for the finance chair, and returns the reply's status.
-fn seal(party: web.Client, id: Str, code: Str, replaces: Int) -> Int {
-  list = "\{\"replaces\":{replaces}," + `"wishes":[{"committee":"finance","office":"chair"}]}`
-  sealing = web.Request { method: "PUT", body: :bytes("application/json", list) }
-  :response(reply) = party.send("/rounds/{id}/parties/{code}/list", sealing) else {
-    panic("a sealing got no reply")
-  }
-
-  reply.status
+fn finance_list(replaces: Int) -> Text {
+  "\{\"replaces\":{replaces}," + `"wishes":[{"committee":"finance","office":"chair"}]}`
 }
 
 fn main() {
@@ -23,12 +15,12 @@ fn main() {
   id = open_small_round(staff)
 
   red = client(issue_key(staff, id, "red"))
-  statuses = tasks.map_index(120_000, max_tasks: 16, _ => seal(red, id, "red", replaces: 7))
+  stale = finance_list(replaces: 7)
+  statuses = tasks.map_index(120_000, max_tasks: 16, _ => send_list(red, id, "red", stale))
   if statuses.any(status => status != 409) { panic("a stale list wasn't refused") }
 
-  var key = ""
-  for _ in 0..10 { key = issue_key(staff, id, "blue") }
-  if seal(client(key), id, "blue", replaces: 0) != 200 { panic("Blue couldn't seal its list") }
+  for _ in 0..9 { _ = issue_key(staff, id, "blue") }
+  seal(staff, id, "blue", finance_list(replaces: 0))  // This issues a tenth key.
 
   record = json.parse(staff.get("/rounds/{id}/keys").body)
   entries = record.at("keys")
