@@ -168,7 +168,7 @@ pub fn stale_refusal(current: Int) -> Text {
 }
 
 // A line for each item of the list at this path, with the values of these fields.
-fn lines_in(reply: Reply, path: Str, fields: [Str]) -> List<Text> {
+pub fn lines_in(reply: Reply, path: Str, fields: [Str]) -> List<Text> {
   List.filled_by(reply.int_at("{path}.size"), at => {
     fields.map(field => reply.text_at("{path}.{at}.{field}")).join(" ")
   })
