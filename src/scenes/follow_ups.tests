@@ -2,9 +2,9 @@
 import tasks
 import server/scenarios { anonymous, kill, start, wait }
 import ./helpers {
-  clerk, deputies, follow, follow_up, health_list, held_in, list_of, overdue, refusal_to_follow,
-  round_of_chairs, seal, seal_for_all, seating, siding, totals_in, turns_in, vacating, whip,
-  with_server,
+  clerk, deputies, finance_list, follow, follow_up, health_list, held_in, list_of, open_round,
+  overdue, red_and_blue, refusal_to_follow, round_of_chairs, seal, seal_for_all, seating, siding,
+  totals_in, turns_in, vacating, whip, with_server,
 }
 
 with scenarios
@@ -163,6 +163,30 @@ test "only a closed round with a vacancy and no follow-up can be followed" {
     seal_for_all(second, deputies)
     wait(1h)
     expect refusal_to_follow(second, follow_up()) == "409 nothing_vacant"
+  })
+}
+
+test "a null `vacate` or `seats` is refused, but a vacancy that no party could fill isn't" {
+  with_server(() => {
+    first = open_round(
+      red_and_blue
+        .replace(`"governing":false`, `"governing":true`)
+        .replace(`},{"code":"health","name":"Health"}`, `,"reserved":["chair"]}`)
+    )
+    seal(first, "red", list_of(["finance deputy"]))
+    wait(1h)
+    for field in ["vacate", "seats"] {
+      refused = clerk().post("{first}/follow-up", follow_up(["\"{field}\":null"]))
+      expect refused.status() == 400 and refused.text_at("field") == field
+    }
+
+    second = follow(first)
+    for code in ["red", "blue"] { seal(second, code, finance_list) }
+    wait(1h)
+    published = anonymous().get("{second}/result")
+    expect published.json_at("turns") == "[]"
+    expect published.json_at("committees")
+      == `[{"committee":"finance","chair":null,"deputy":"red"}]`
   })
 }
 

@@ -1,6 +1,9 @@
 // What a closed round publishes, and what staff can ask about it.
 import server/scenarios { anonymous, wait }
-import ./helpers { clerk, sample_round, sample_turns, sealed_round, turns_in, whip, with_server }
+import ./helpers {
+  clerk, open_round, red_and_blue, sample_round, sample_turns, sealed_round, turns_in, whip,
+  with_server,
+}
 
 with scenarios
 
@@ -62,5 +65,27 @@ test "staff can see the effect of a member changing parties, which changes nothi
       == `[{"committee":"health","office":"chair","actual":"red","would_be":"green"}]`
     expect turns_in(anonymous().get("{round}/result")) == sample_turns
     expect anonymous().get(round).int_at("terms.parties.1.seats") == 4
+  })
+}
+
+test "a what-if with no such move is refused for that, even before closing" {
+  with_server(() => {
+    round = open_round(red_and_blue.replace(`"seats":50`, `"seats":0`))
+    has_closed = each(false, true)
+    if has_closed { wait(1h) }
+
+    same = clerk().get("{round}/what-if?from=red&to=red")
+    expect same.status() == 400 and same.text_at("error") == "same_party"
+    for move in ["from=blue&to=red", "from=pink&to=grey"] {
+      refused = clerk().get("{round}/what-if?{move}")
+      expect refused.status() == 400 and refused.text_at("field") == "from"
+    }
+
+    sound = clerk().get("{round}/what-if?from=red&to=blue")
+    if has_closed {
+      expect sound.status() == 200 and sound.json_at("changes") == "[]"
+    } else {
+      expect sound.status() == 409 and sound.text_at("error") == "not_closed"
+    }
   })
 }

@@ -97,6 +97,34 @@ test "a `replaces` that's negative or isn't a whole number is refused" {
   })
 }
 
+// A list with one wish, for the finance chair, which has a condition for each of these states.
+fn list_only_if(states: [Str]) -> Text {
+  only_if = states.map(state => `{"committee":"health","office":"chair","state":` + state + "}")
+  finance_list.replace("[]", "[{only_if.join(",")}]")
+}
+
+test "a list that's over a limit or names an unknown party is refused, with the field at fault" {
+  with_server(() => {
+    round = open_round(red_and_blue)
+    (red, path) = (whip(round, "red"), "{round}/parties/red/list")
+    expect red.put(path, finance_list).int_at("revision") == 1
+    for (request, field) in [
+      (replacing("1", list_of(List<Str>.filled(501, "finance chair"))), "wishes"),
+      (replacing("1", list_only_if(List<Str>.filled(9, `"free"`))), "wishes[0].only_if"),
+      (replacing("1", list_only_if([`{"not_held_by":"pink"}`])), "wishes[0].only_if[0].state"),
+      (replacing("1e0", finance_list), "replaces"),
+      (replacing("9223372036854775808", finance_list), "replaces"),
+    ] {
+      refused = red.put(path, request)
+      expect refused.status() == 400 and refused.text_at("field") == field
+    }
+
+    largest = red.put(path, replacing("9223372036854775807", finance_list))
+    expect largest.status() == 409 and largest.body == stale_refusal(1)
+    expect anonymous().get("{round}/receipts").int_at("receipts.0.revision") == 1
+  })
+}
+
 test "every other refusal comes before a stale revision's" {
   with_server(() => {
     round = two_party_round()

@@ -2,8 +2,8 @@
 import server/scenarios { anonymous, wait }
 import server/two_worlds
 import ./helpers {
-  clerk, finance_list, follow_up, health_list, list_of, open_round, red_list, refusal_to_follow,
-  replacing, sealed_round, stale_refusal, two_party_round, whip, with_server,
+  clerk, finance_list, follow_up, health_list, list_of, open_round, red_and_blue, red_list,
+  refusal_to_follow, replacing, sealed_round, stale_refusal, two_party_round, whip, with_server,
 }
 
 with scenarios
@@ -21,6 +21,21 @@ test "nobody reads a list before closing, and then only its party and staff do" 
     for reader in readers { expect reader.get(path).body == red_list }
     for rival in rivals { expect rival.get(path).status() == 403 }
     expect anonymous().get(path).status() == 401
+  })
+}
+
+test "a list that was never sealed is 404 only after closing, and only to its party and staff" {
+  with_server(() => {
+    round = open_round(red_and_blue)
+    (red, blue, path) = (whip(round, "red"), whip(round, "blue"), "{round}/parties/blue/list")
+    expect red.put("{round}/parties/red/list", finance_list).status() == 200
+    early = blue.get(path)
+    expect early.status() == 409 and early.text_at("error") == "not_closed"
+
+    wait(1h)
+    for reader in [blue, clerk()] { expect reader.get(path).status() == 404 }
+    by_rival = red.get(path)
+    expect by_rival.status() == 403 and by_rival.text_at("error") == "not_your_list"
   })
 }
 
