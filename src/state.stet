@@ -1,4 +1,6 @@
 // The stored data, and the rules that every change to it has to keep.
+part store_rules
+
 import error
 import server/saved_state { Tx }
 import server/store
@@ -119,166 +121,101 @@ pub State is saved_state.Stored {
     if @keys.find(it => it.hash, hash) is none { fail error.new(401, code: "key_replaced") }
   }
 
+  // Each rule is checked as a change is made, and its `proved require` asks for a proof that no
+  // route or job can break it. store_rules.stet has the test behind each one.
   fn rules(before: State, after: State, edit tx: Tx) {
     // A new table won't compile until it's listed here.
-    State { rounds, keys, lists, key_entries } = after
+    State { rounds: _, keys: _, lists: _, key_entries: _ } = after
 
-    opens_soundly = rounds.all_changes(before.rounds, (_, old_round, new_round) => {
-      round = new_round else return true
-      old_round is not none
-        or (access.is_by_staff(tx)
-          and round.stage is :open
-          and tx.now < round.closes_at
-          and round.terms.has_distinct_codes())
-    })
-
+    // ## Opening a round, even a follow-up
     kept_opening = tx.keeps_rule(
       "only staff open a round, before its closing time and with distinct codes",
-      opens_soundly,
+      staff_open_sound_rounds(before, after, tx),
     )
     proved require kept_opening
 
-    is_readable = rounds.all_changes(before.rounds, (_, old_round, new_round) => {
-      round = new_round else return true
-      old_round is not none or round.closes_at < year_10000
-    })
+    kept_year_limit = tx.keeps_rule(
+      "a new round closes before the year 10000",
+      new_rounds_close_by_9999(before, after),
+    )
+    proved require kept_year_limit
 
-    kept_readable = tx.keeps_rule("a new round closes before the year 10000", is_readable)
-    proved require kept_readable
-
-    // A follow-up has to take the earlier round's committees as they are.
-    reserves_once = rounds.all_changes(before.rounds, (_, old_round, new_round) => {
-      round = new_round else return true
-      old_round is not none
-        or round.follows is not none
-        or not round.terms.committees.any(committee => committee.repeats_an_office())
-    })
-
-    kept_offices = tx.keeps_rule("new terms reserve no office twice", reserves_once)
+    kept_offices = tx.keeps_rule(
+      "new terms reserve no office twice",
+      new_terms_reserve_offices_once(before, after),
+    )
     proved require kept_offices
 
-    carries_on = rounds.all_changes(before.rounds, (_, old_round, new_round) => {
-      round = new_round else return true
-      if old_round is not none { return true }
-      id = round.follows else return round.held.is_empty()
-      before.rounds.get(id) is some(earlier)
-        and earlier.stage is :closed(picks)
-        and round.terms.is_same_but_for_seats_and_sides(earlier.terms)
-        and round.held.all(pick => picks.has(pick))
-    })
-
+    // ## Following a round
     kept_carrying_on = tx.keeps_rule(
       "a follow-up has a closed round's terms, and posts are held only by their holders there",
-      carries_on,
+      follow_ups_carry_on_closed_rounds(before, after),
     )
     proved require kept_carrying_on
 
-    // Those that governed already have no reserved post to hold.
-    joins_lawfully = rounds.all_changes(before.rounds, (_, old_round, new_round) => {
-      round = new_round else return true
-      if old_round is not none { return true }
-      earlier = before.rounds.get(round.follows else return true) else return false
-      round.held.all(pick => {
-        has_joined = round.terms.governs(pick.party) and not earlier.terms.governs(pick.party)
-        not (has_joined and round.terms.is_reserved(pick.post))
-      })
-    })
+    kept_reserved_posts = tx.keeps_rule(
+      "no party takes a reserved post with it into the government",
+      joining_parties_hold_nothing_reserved(before, after),
+    )
+    proved require kept_reserved_posts
 
-    kept_reserved =
-      tx.keeps_rule("no party takes a reserved post with it into the government", joins_lawfully)
-    proved require kept_reserved
+    kept_one_follow_up = tx.keeps_rule(
+      "a round has one follow-up that isn't withdrawn, at most",
+      rounds_are_followed_once(before, after),
+    )
+    proved require kept_one_follow_up
 
-    is_only_follow_up = rounds.all_changes(before.rounds, (_, old_round, new_round) => {
-      id = new_round?.follows else return true
-      old_round is not none or rounds.count_by(it => it.follows, id) <= 1
-    })
-
-    kept_single =
-      tx.keeps_rule("a round has one follow-up that isn't withdrawn, at most", is_only_follow_up)
-    proved require kept_single
-
-    is_fixed = rounds.all_changes(before.rounds, (_, old_round, new_round) => {
-      was = old_round else return true
-      round = new_round else return false
-      Round { ..round, stage: was.stage } == was
-        and (was.stage is :open or round.stage == was.stage)
-    })
-
-    kept_fixed = tx.keeps_rule("what has been published never changes", is_fixed)
-    proved require kept_fixed
-
-    closes_by_rules = rounds.all_changes(before.rounds, (id, old_round, new_round) => {
-      round = new_round else return true
-      :closed(picks) = round.stage else return true
-      old_round == new_round
-        or (tx.now >= round.closes_at
-          and picks
-            == allocation.allocate(round.terms, round.held, before.unseal_lists(id, round.terms)))
-    })
+    // ## Ending a round
+    kept_published_rounds = tx.keeps_rule(
+      "what has been published never changes",
+      rounds_change_only_by_ending(before, after),
+    )
+    proved require kept_published_rounds
 
     kept_closing = tx.keeps_rule(
       "a round closes when its time is up, with the picks from its lists",
-      closes_by_rules,
+      rounds_close_from_their_lists(before, after, tx),
     )
     proved require kept_closing
 
-    withdrawn_in_time = rounds.all_changes(before.rounds, (_, old_round, new_round) => {
-      round = new_round else return true
-      round.stage is not :withdrawn
-        or old_round == new_round
-        or (access.is_by_staff(tx) and tx.now < round.closes_at)
-    })
-
-    kept_withdrawal =
-      tx.keeps_rule("only staff withdraw a round, before its closing time", withdrawn_in_time)
+    kept_withdrawal = tx.keeps_rule(
+      "only staff withdraw a round, before its closing time",
+      staff_withdraw_rounds_in_time(before, after, tx),
+    )
     proved require kept_withdrawal
 
-    by_staff = keys.all_changes(before.keys, (_, _, _) => access.is_by_staff(tx))
-    kept_by_staff = tx.keeps_rule("only staff issue keys", by_staff)
-    proved require kept_by_staff
+    // ## Keys
+    kept_keys_by_staff = tx.keeps_rule("only staff issue keys", staff_issue_keys(before, after, tx))
+    proved require kept_keys_by_staff
 
-    is_recorded = keys.all_changes(before.keys, ((id, party), _, _) => {
-      next = before.next_key_entry(id)
-      not before.key_entries.has(next)
-        and key_entries.get(next) == KeyEntry { party, clerk: tx.user_id, issued_at: tx.now }
-    })
-
-    kept_recorded = tx.keeps_rule("each key is saved with a true entry", is_recorded)
-    proved require kept_recorded
-
-    is_only_for_keys = key_entries.all_changes(
-      before.key_entries,
-      ((id, at), old_entry, new_entry) => {
-        entry = new_entry else return false
-        old_entry is none
-          and (id, at) == before.next_key_entry(id)
-          and keys.get((id, entry.party)) != before.keys.get((id, entry.party))
-      },
+    kept_keys_recorded = tx.keeps_rule(
+      "each key is saved with a true entry",
+      new_keys_have_true_entries(before, after, tx),
     )
+    proved require kept_keys_recorded
 
-    kept_entries =
-      tx.keeps_rule("an entry is added only for a new key, and never changes", is_only_for_keys)
+    kept_entries = tx.keeps_rule(
+      "an entry is added only for a new key, and never changes",
+      entries_are_only_for_new_keys(before, after),
+    )
     proved require kept_entries
 
-    by_own_party =
-      lists.all_changes(before.lists, ((id, party), _, _) => access.may_seal(tx, id, party))
-    kept_own = tx.keeps_rule("only its party changes a list", by_own_party)
-    proved require kept_own
+    // ## Lists
+    kept_own_lists =
+      tx.keeps_rule("only its party changes a list", parties_seal_own_lists(before, after, tx))
+    proved require kept_own_lists
 
-    in_time = lists.all_changes(before.lists, ((id, _), _, _) => {
-      before.rounds.get(id) is some(round) and round.stage is :open and tx.now < round.closes_at
-    })
+    kept_lists_in_time = tx.keeps_rule(
+      "a list changes only while its round is open",
+      lists_are_sealed_in_time(before, after, tx),
+    )
+    proved require kept_lists_in_time
 
-    kept_in_time = tx.keeps_rule("a list changes only while its round is open", in_time)
-    proved require kept_in_time
-
-    is_stamped = lists.all_changes(before.lists, (_, old_list, new_list) => {
-      list = new_list else return false
-      list.sealed_at == tx.now and i128(list.revision) == i128(old_list?.revision else 0) + 1
-    })
-
-    kept_stamped = tx.keeps_rule("each change to a list shows on its receipt", is_stamped)
-    proved require kept_stamped
+    kept_receipts = tx.keeps_rule(
+      "each change to a list shows on its receipt",
+      receipts_show_each_sealing(before, after, tx),
+    )
+    proved require kept_receipts
 
     if not tx.skips_proof {
       proved require if before.is_valid() { after.is_valid() }
