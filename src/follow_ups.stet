@@ -6,7 +6,8 @@ import server/verbs { Verbs }
 import ./access
 import ./board { is_gone, Pick }
 import ./carry_over { NewSeats, NewSide, Vacated }
-import ./rounds { ClosingTime, RoundView }
+import ./closing_time { ClosingTime }
+import ./round_view { RoundView }
 import ./state { database, Round, State }
 import ./terms { Name, Office, Post, Terms }
 
@@ -75,7 +76,7 @@ fn store_follow_up(
 
   held = carry_over.still_held(earlier.terms, picks, new.vacate)
   terms = carry_over.update_terms(earlier.terms, new.seats, new.sides)
-  rounds.check_closing_time(new.closes_at, now)
+  closing_time.check_to_come(new.closes_at, now)
   if not has_vacancy(terms, held) {
     fail error.conflict("Every post would be held.", code: "nothing_vacant")
   }
@@ -83,7 +84,7 @@ fn store_follow_up(
   carry_over.check_reserved_posts(earlier.terms, held, new.sides)
   round = Round { title: new.title, closes_at: new.closes_at, terms, follows: earlier_id, held }
   state.rounds.insert(id, round)
-  rounds.view(state, id, round)
+  round_view.view(state, id, round)
 }
 
 fn has_vacancy(terms: Terms, held: [Pick]) -> Bool {

@@ -6,8 +6,8 @@ import server/rules
 import server/saved_state { Tx }
 import server/verbs { Verbs }
 import ./access
+import ./closing_time
 import ./refusals
-import ./rounds
 import ./sealed_list { SealedList }
 import ./state { database, State }
 import ./terms { Terms }
@@ -64,7 +64,7 @@ pub fn store_list(edit state: State, tx: Tx, id: Str, code: Str, new: NewList) -
     fail error.forbidden("Only a party may seal its list.", code: "not_your_list")
   }
 
-  rounds.check_open(round, tx.now)
+  closing_time.check_open(round, tx.now)
   wishes = new.written().resolve(round.terms)
 
   // This refusal comes last, and tells only what the public receipt does.
@@ -74,24 +74,6 @@ pub fn store_list(edit state: State, tx: Tx, id: Str, code: Str, new: NewList) -
   list = SealedList(wishes, tx.now, current + 1)
   state.lists.put((id, party), list)
   receipt(code, list)
-}
-
-// Once a list is sealed, a late copy of it can't undo what the party sent next. Only the prover
-// uses this.
-pub fn late_copy_is_refused(
-  edit state: State,
-  txs: [Tx; 3],
-  id: Str,
-  code: Str,
-  first: NewList,
-  next: NewList,
-) -> Bool {
-  claim result
-
-  _ = store_list(edit state, txs[0], id, code, first) catch _ { return true }
-  _ = store_list(edit state, txs[1], id, code, next) catch _ {}
-  _ = store_list(edit state, txs[2], id, code, first) catch _ { return true }
-  false
 }
 
 fn show(caller: SignedIn<Text>, request: Request, id: Str, code: Str) -> WrittenList {

@@ -10,6 +10,7 @@ import server/saved_state
 import ./access
 import ./closing
 import ./follow_ups
+import ./late_copy
 import ./lists
 import ./party_keys
 import ./privacy

@@ -7,7 +7,7 @@ import ./access
 import ./lists
 import ./party_keys
 import ./results { Move }
-import ./rounds { Paging }
+import ./round_view { Paging }
 import ./sealed_list { SealedList }
 import ./state { State }
 import ./wishes { Wish }
@@ -47,13 +47,13 @@ inline fn hides<T: Owned>(
 pub fn page_hides(edit state: State, secret: Secret, paging: Paging) -> ProofOnly<Bool> {
   claim result
 
-  hides(edit state, secret, stored => rounds.page_of(stored, paging))
+  hides(edit state, secret, stored => round_view.page_of(stored, paging))
 }
 
 pub fn round_hides(edit state: State, secret: Secret, id: Str) -> ProofOnly<Bool> {
   claim result
 
-  hides(edit state, secret, stored => rounds.view_of(stored, id))
+  hides(edit state, secret, stored => round_view.view_of(stored, id))
 }
 
 pub fn receipts_hide(edit state: State, secret: Secret, id: Str) -> ProofOnly<Bool> {
