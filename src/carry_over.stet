@@ -52,20 +52,29 @@ pub fn still_held(terms: Terms, picks: [Pick], vacate: [Vacated]) -> List<Pick> 
   picks.filter(pick => not posts.has(pick.post))
 }
 
-// Whether each entry names a different party of the round.
-pub spec fn can_reseat(terms: Terms, seats: [NewSeats]) -> Bool {
-  every at, entry in seats {
-    seats[..at].all(earlier => earlier.party != entry.party)
-      and terms.parties.any(party => party.code == entry.party)
+// Whether each code names a different party of the round.
+spec fn names_distinct_parties(terms: Terms, codes: [Code]) -> Bool {
+  every at, code in codes {
+    codes[..at].all(earlier => earlier != code) and terms.parties.any(party => party.code == code)
   }
 }
 
-// The same, for changes of side.
-pub spec fn can_change_sides(terms: Terms, sides: [NewSide]) -> Bool {
-  every at, entry in sides {
-    sides[..at].all(earlier => earlier.party != entry.party)
-      and terms.parties.any(party => party.code == entry.party)
+// Fails with 400, and the entry's path, at the first party that's unknown or repeated. `field` is
+// the name of the list in the request.
+fn check_parties(terms: Terms, field: Str, codes: [Code]) {
+  claim succeeds == names_distinct_parties(terms, codes)
+
+  for at, code in codes {
+    path = "{field}[{at}]"
+    check_entry(path, terms.find_party(code) is not none, "doesn't name a party of this round")
+    check_entry(path, not codes[..at].has(code), "repeats a party")
   }
+}
+
+// A party may be in both lists, but not twice in either.
+pub spec fn can_update(terms: Terms, seats: [NewSeats], sides: [NewSide]) -> Bool {
+  names_distinct_parties(terms, seats.map(entry => entry.party))
+    and names_distinct_parties(terms, sides.map(entry => entry.party))
 }
 
 // Whether each party that's named has its new seats or side, and all else is as it was.
@@ -80,32 +89,24 @@ pub spec fn is_updated(terms: Terms, seats: [NewSeats], sides: [NewSide], update
 
 // Fails with 400, and the entry's path, if a party is unknown, or is repeated in either list.
 pub fn update_terms(terms: Terms, seats: [NewSeats], sides: [NewSide]) -> Terms {
-  require terms.has_distinct_codes()
-
-  claim succeeds == (can_reseat(terms, seats) and can_change_sides(terms, sides))
+  claim succeeds == can_update(terms, seats, sides)
   claim if succeeds { is_updated(terms, seats, sides, result) }
 
-  var updated = copy terms
-  for at, entry in seats {
-    is_first = seats[..at].all(earlier => earlier.party != entry.party)
-    party = check_party(terms, "seats[{at}]", entry.party, is_first)
-    updated.parties[party].seats = entry.seats
-  }
+  check_parties(terms, "seats", seats.map(entry => entry.party))
+  check_parties(terms, "sides", sides.map(entry => entry.party))
 
-  for at, entry in sides {
-    is_first = sides[..at].all(earlier => earlier.party != entry.party)
-    party = check_party(terms, "sides[{at}]", entry.party, is_first)
-    updated.parties[party].governing = entry.governing
+  var updated = copy terms
+  for edit party in updated.parties {
+    if seats.first_where(entry => entry.party == party.code) is some(new) {
+      party.seats = new.seats
+    }
+
+    if sides.first_where(entry => entry.party == party.code) is some(new) {
+      party.governing = new.governing
+    }
   }
 
   updated
-}
-
-// Returns the position of the party that the entry at `path` names.
-fn check_party(terms: Terms, path: Str, code: Str, is_first: Bool) -> Size {
-  party = error.check_field(path, terms.find_party(code), "doesn't name a party of this round")
-  check_entry(path, is_first, "repeats a party")
-  party
 }
 
 // Whether a party that `sides` puts in the government holds a post that's reserved.

@@ -43,8 +43,7 @@ fn store_follow_up(
     succeeds
       == ((old state).follow_up_of(earlier_id) is none
         and carry_over.still_held(earlier.terms, picks, new.vacate) returns held
-        and carry_over.can_reseat(earlier.terms, new.seats)
-        and carry_over.can_change_sides(earlier.terms, new.sides)
+        and carry_over.can_update(earlier.terms, new.seats, new.sides)
         and now < new.closes_at
         and has_vacancy(earlier.terms, held)
         and not carry_over.takes_reserved_post(earlier.terms, held, new.sides))
