@@ -8,7 +8,14 @@ import server/saved_state { Tx }
 import ./state { database, State }
 import ./wishes { Wish }
 
-const party_role = 0
+// The library gives a job or a public route this role, and an empty user id.
+pub const no_caller_role = 0
+
+// It's safe for a party to have the same role, since that role allows nothing by itself. A party is
+// known by its user id, which is never empty. `each_caller_keeps_to_its_role` proves that a call
+// with no caller can't pass for one.
+pub const party_role = 0
+
 pub const staff_role = 1
 
 pub fn party_user_id(round_id: Str, party: Int) -> Text { "party:{round_id}:{party}" }
@@ -62,7 +69,7 @@ pub proof fn each_caller_keeps_to_its_role(
   claim if tx.role == staff_role { is_by_staff(tx) and not may_seal(tx, round_id, party) }
 
   // A job or a public route, which has no caller, can do neither.
-  claim if tx.role == 0 and tx.user_id == "" {
+  claim if tx.role == no_caller_role and tx.user_id == "" {
     not is_by_staff(tx) and not may_seal(tx, round_id, party)
   }
 }

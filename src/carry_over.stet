@@ -26,6 +26,8 @@ pub spec fn is_left(terms: Terms, picks: [Pick], vacate: [Vacated], held: [Pick]
 
 // Fails with 400, and the entry's path, unless all of these posts can be vacated.
 pub fn still_held(terms: Terms, picks: [Pick], vacate: [Vacated]) -> List<Pick> {
+  // This can't fail, since `State.rules` stores no round with a repeated code. But a proof starts
+  // from any stored round at all, and needs to know that each entry names only one post.
   require terms.has_distinct_codes()
 
   claim succeeds == can_vacate(terms, picks, vacate)

@@ -67,7 +67,6 @@ fn store_follow_up(
   }
 
   earlier = error.found(state.rounds.get(earlier_id))
-  if not earlier.terms.has_distinct_codes() { panic("every round is opened with distinct codes") }
   picks = earlier.picks()
   if state.follow_up_of(earlier_id) is not none {
     fail error.conflict("The round already has a follow-up.", code: "already_followed")

@@ -24,6 +24,9 @@ fn issue(caller: Staff<Text>, request: Request, id: Str, code: Str) -> Response 
     access.check_staff(tx)
     party = error.found(state.rounds.get(id)?.terms.find_party(code))
     stored = PartyKey { hash: codec.hex(key.hash) }
+
+    // `State.rules` allows an entry only if the key has changed. A random key never repeats in
+    // practice, but the proof of that rule can't know it without this test.
     if state.keys.get((id, party)) == stored {
       panic("a random key isn't the one that it replaces")
     }

@@ -8,8 +8,11 @@ pub fn check_entry(path: Str, is_sound: Bool, message: Literal) {
   error.check_field(path, if is_sound { some(()) } else { none }, message)
 }
 
-// This refusal's message holds a value. An error's own message may be logged, so package.stet
-// allows no value in it. This one's travels beside it, and is filled in only for the reply.
+// A 409 whose message gives the list's current revision.
+//
+// An ordinary message can't do that. It may be logged, and package.stet lets this program put no
+// value in the log, so that no wish can get there. A sentence is never logged, so the revision goes
+// in one of those, and `respond` makes the message from it.
 pub fn stale_revision(current: Int) -> error.Error {
   error.with_sentence(
     error.conflict(code: "stale_revision"),
@@ -18,7 +21,8 @@ pub fn stale_revision(current: Int) -> error.Error {
   )
 }
 
-// Makes the reply to any failure. `http.coded_errors` alone would leave that sentence out.
+// Makes the reply to any failure. `http.coded_errors` ignores a sentence, so the one from
+// `stale_revision` is filled in here.
 pub fn respond(request: Request, failure: error.Error) -> Response {
   code = failure.client_code()
   if code == "stale_revision" and failure.sentence() is some((sentence, [(_, current)])) {

@@ -13,7 +13,12 @@ fn round_at(stage: Stage) -> Round {
 
 // Whether the rules let `user_id` make this edit.
 fn allows(before: State, user_id: Str, now: Moment, make_edit: fn(edit State)) -> Bool {
-  role = if user_id == "clerk" { access.staff_role } else { 0 }
+  role = match user_id {
+    "clerk" => access.staff_role
+    "" => access.no_caller_role
+    else => access.party_role
+  }
+
   var after = copy before, tx = saved_state.fake_tx(user_id, now, role)
   make_edit(edit after)
   saved_state.run_rules(before, after, edit tx)
