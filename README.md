@@ -1,17 +1,25 @@
 # Committee chairs
 
-An HTTP service that shares out a parliament's committee chairs and deputy chairs. Staff open a *round*, each party seals a wish list, and at the round's closing time the service makes every pick from the lists. Each turn goes to the party with the highest seats / (posts so far + 1), which is the D'Hondt method.
+After an election, a parliament has to share out the chairs and deputy chairs of its committees among its parties. This HTTP service does that from the parties' sealed wish lists, and publishes each step so that anyone can check it.
 
-## Running it
+One sharing out is a *round*, and it goes like this:
+
+1. **Staff open the round.** They publish its closing time and its *terms*, which are the parties with their seats, which parties govern, the committees, which posts are reserved for the opposition, and the rule for ties.
+2. **Staff issue each party a key,** with which it signs in for that round. Each issue goes in the round's *record of keys*.
+3. **Each party seals a list** of the posts that it wants, best first. A wish can have conditions, such as wanting health only if finance has gone. The party can replace its list until the closing time, and until the round has closed nobody can read it. Anyone can see its *receipt*, which says when the party last sealed a list and gives that list's *revision*: 1 for its first, 2 for the next, and so on.
+4. **The service makes every pick** at the closing time, a turn at a time. It divides each party's seats by its *divisor*, which is one more than the number of posts that it has so far. The turn goes to the party with the highest *quotient*, which is the D'Hondt method. That party gets the first wish on its list that can be granted. A committee's chair and deputy never come from the same party, and a reserved post never goes to a governing party.
+5. **Anyone can read the result.** The lists stay private to their parties and staff. Staff can also ask for a *what-if*, which shows what would have happened had one member been in another party.
+
+## Running a round
+
+Build the server and start it:
 
     stet build
     STAFF_TOKENS=clerk:replace-with-a-random-token tmp/main
 
-`STAFF_TOKENS` is a list of `name:token` pairs, with commas between them. `HOST`, `PORT` and `DATA` default to 127.0.0.1, 8080 and the folder data/. Set `HOSTS` to any domain names that it should answer to.
+`STAFF_TOKENS` has a `name:token` pair for each clerk, with commas between them. `HOST`, `PORT` and `DATA` default to 127.0.0.1, 8080 and the folder data/. Set `HOSTS` to any domain names that the server should answer to.
 
-The log goes to standard error. It has an audit line for each of staff's requests to issue a key, with the clerk's name, the round's id and the party's code, and never the key. If the request then fails, a `not done` line follows. Lines can be lost in a crash, or if the log's disk is full or its reader stalls. So the check on staff is each round's record of keys, which is saved with the keys themselves.
-
-This runs a round that closes in ten seconds:
+Then run this in another shell, which needs curl and GNU date. It opens a round that closes in ten seconds, issues Red and Blue their keys, and seals the same list for each.
 
 ```sh
 url=http://127.0.0.1:8080
@@ -39,17 +47,70 @@ for party in red blue; do
       {"committee": "finance", "office": "chair"},
       {"committee": "audit", "office": "chair"}]}'
 done
+```
 
+Each sealing prints its receipt:
+
+```json
+{"party":"red","sealed_at":"2030-01-01T09:00:00.546Z","revision":1}
+```
+
+Once the round has closed, read its result:
+
+```sh
 sleep 11
 curl -s $url/rounds/$id/result
+```
+
+It comes on one line, and is spaced out here:
+
+```json
+{"turns": [
+   {"turn": 1, "party": "red", "seats": 51, "divisor": 1,
+    "committee": "finance", "office": "chair", "passed": [], "won_tie_against": []},
+   {"turn": 2, "party": "blue", "seats": 50, "divisor": 1,
+    "committee": "health", "office": "chair", "passed": [], "won_tie_against": []},
+   {"turn": 3, "party": "blue", "seats": 50, "divisor": 2,
+    "committee": "audit", "office": "chair", "passed": ["red"], "won_tie_against": []}],
+ "committees": [
+   {"committee": "finance", "chair": "red", "deputy": null},
+   {"committee": "health", "chair": "blue", "deputy": null},
+   {"committee": "audit", "chair": "blue", "deputy": null}],
+ "parties": [
+   {"party": "red", "seats": 51, "posts": 1},
+   {"party": "blue", "seats": 50, "posts": 2}]}
+```
+
+Red goes first, since 51 / 1 is more than 50 / 1. Finance hasn't gone yet, so its wish for health doesn't count, and it gets finance. Blue then gets health. At the third turn Red is ahead again, with 51 / 2 against 50 / 2, but its last wish is for a reserved post. So it *passes*, and Blue gets audit. Nobody asked for a deputy's post, so those are vacant, which is shown as `null`.
+
+Now ask what would have happened had one member gone from Red to Blue:
+
+```sh
 curl -s "$url/rounds/$id/what-if?from=red&to=blue" -H "$staff"
 ```
 
-Red gets finance, and Blue gets health and then audit, which Red may not have. Had one member gone from Red to Blue, finance and health would be the other way round.
+The reply has the whole `result` that would have come of it, and these `changes`:
 
-## Filling vacant posts
+```json
+[{"committee": "finance", "office": "chair", "actual": "red", "would_be": "blue"},
+ {"committee": "health", "office": "chair", "actual": "blue", "would_be": "red"}]
+```
 
-A *follow-up* carries on from a closed round, and shares out only the posts that nobody holds. In the same shell, this follows the round above, after Blue's health chair has resigned and two of its members have joined Red:
+### Writing terms and lists
+
+- An **office** is `chair` or `deputy`. A committee's `reserved` offices are for the opposition, and naming one twice gets 400.
+- Staff choose each round's **tie rule**, which is `more_seats`, `fewer_seats` or `listed_order`. Any tie that's left goes to the party that's listed first. So to settle ties by votes or by lot, list the parties in that order.
+- The terms and the closing time can't be amended. To correct them, withdraw the round before it closes, and open another.
+- A wish counts only while all of its **conditions** hold. A condition's `state` is `"gone"`, `"free"`, `{"held_by": "red"}` or `{"not_held_by": "red"}`.
+- A party with no wish that can be granted passes, and is asked again at the next turn. Each published turn names who passed and who lost a tie. When every party passes, the remaining posts stay vacant. So **a party should list every post that it would accept.**
+- A round has at most 50 parties of 1,000,000 seats each, and 100 committees. A list has at most 500 wishes of 8 conditions each. A request can be up to 1 MiB.
+- A closing time after the year 9999, in UTC, gets 400 with the `field` `closes_at`, as malformed input does.
+
+## Follow-ups
+
+When a post is vacant or someone resigns, staff open a *follow-up*. That's a round which carries on from a closed one. It leaves each party the posts that it *holds*, and shares out only the others.
+
+Run this in the same shell. It follows the round above, after Blue's health chair has resigned and two of Blue's members have joined Red:
 
 ```sh
 next=$(curl -s $url/rounds/$id/follow-up -H "$staff" --json '{
@@ -73,14 +134,11 @@ curl -s $url/rounds/$next/result
 
 Red still holds the finance chair and Blue the audit chair, so each starts with a divisor of 2. Red gets the health chair, and Blue the finance deputy's post.
 
-- `vacate`, `seats` and `sides` (below) are optional. The terms are the earlier round's, with the new seats and sides. Keys, lists and receipts aren't carried over.
-- A follow-up shows `follows`, the earlier round's id, and `held`, the posts that it leaves with their parties. The earlier round shows `followed_by`, and is otherwise as it was.
-- A **held** post counts as if its party had picked it: in the divisor, in conditions, and in barring the party from the committee's other post. A party with no seats keeps it. A vacated post counts for nobody.
-- The result's `turns` are just the new picks, but its table and totals include the held posts. A what-if replays only the new picks.
-- A round has one follow-up, which can be followed in turn once it has closed. To correct one, withdraw it and follow the earlier round afresh.
-- After sign-in and malformed input, the refusals are, in order: 404; 409 `not_closed`; 409 `already_followed`; 400 with the entry as its `field`, for an unknown or repeated party or post, or a post that nobody holds; 400 `closes_in_past`; 409 `nothing_vacant`; and 400 for a governing party that would hold a reserved post.
-
-Rounds that an earlier release stored can be followed. Once a follow-up has been opened, releases from before follow-ups won't start on the data.
+- A follow-up has the earlier round's terms, apart from any new `seats` and `sides` (below). Those two and `vacate` are optional. Keys, lists and receipts aren't carried over.
+- It shows the earlier round's id as `follows`, and the posts that it leaves with their parties as `held`. The earlier round gains `followed_by`, and is otherwise as it was.
+- A held post counts as if its party had picked it. It adds to the divisor, it counts in conditions, and it bars the party from the committee's other post. A party keeps it even with no seats. A vacated post counts for nobody.
+- The result's `turns` are just the new picks, but its `committees` and its totals include the held posts. A what-if replays only the new picks.
+- A round has one follow-up, which can be followed in turn once it has closed. To correct one that's still open, withdraw it and follow the earlier round afresh. One that has closed is final, so a mistake in it can be put right only by following it.
 
 ### Changing sides
 
@@ -93,13 +151,27 @@ curl -s $url/rounds/$next/follow-up -H "$staff" --json '{
   "sides": [{"party": "red", "governing": false}, {"party": "blue", "governing": true}]}'
 ```
 
-- The follow-up's terms show the new sides, and its picking and what-if go by them. Other parties stay where they were, and earlier rounds are unchanged.
+- The follow-up's terms show the new sides, and its picking and its what-ifs go by them. Other parties stay where they were, and earlier rounds are unchanged.
 - A side lasts through later follow-ups, until staff change it again. A withdrawn follow-up's `sides` count for nothing.
 - Any number of parties may govern, even none. A party may be given the side that it's already on, and may be in both `seats` and `sides`.
-- **A party that joins the government can't keep a reserved post.** Put each one that it holds in `vacate`, or the request gets 400, with the party's entry, such as `sides[1]`, as its `field`.
-- A follow-up still needs a vacant post, so `sides` alone can't be sent while every post is held.
+- **A party that joins the government can't keep a reserved post.** Put each one that it holds in `vacate`.
+- A follow-up needs a vacant post, so `sides` alone can't be sent while every post is held.
 
-## The API
+### When a follow-up is refused
+
+Once the caller has signed in and the request is well formed, it gets the first of these refusals that applies.
+
+| Refusal | Why |
+|-|-|
+| 404 | There's no such round. |
+| 409 `not_closed` | The round is open, or was withdrawn. |
+| 409 `already_followed` | The round has a follow-up that isn't withdrawn. |
+| 400 | An entry names an unknown or repeated party or post, or a post that nobody holds. The `field` is that entry, such as `vacate[1]`. |
+| 400 `closes_in_past` | The new closing time has passed. |
+| 409 `nothing_vacant` | Every post would be held. |
+| 400 | A governing party would hold a reserved post. The `field` is its entry, such as `sides[1]`. |
+
+## The routes
 
 | Route | Who | What it does |
 |-|-|-|
@@ -116,24 +188,29 @@ curl -s $url/rounds/$next/follow-up -H "$staff" --json '{
 | `GET /rounds/:id/result` | Anyone | Shows the sequence, each post's holder and each party's total |
 | `GET /rounds/:id/what-if?from=&to=` | Staff | Replays a closed round with one member moved, and lists the posts that change hands |
 
-- An **office** is `chair` or `deputy`. A committee's `reserved` offices are for the opposition, and naming one twice gets 400.
-- A **closing time** after the year 9999, in UTC, gets 400 with the `field` `closes_at`, as malformed input does. A round that an earlier release stored with such a time, or with a repeated office, is still shown as it was published.
-- The **tie rule** is `more_seats`, `fewer_seats` or `listed_order`. Any tie that's left goes to the party listed first, so to settle ties by votes or by lot, list the parties in that order.
-- A wish counts only while all of its **conditions** hold. A condition's `state` is `"gone"`, `"free"`, `{"held_by": "red"}` or `{"not_held_by": "red"}`.
-- A party with no wish that can be granted **passes**, and is asked again at the next turn. Each published turn names who passed and who lost a tie. When all pass, the remaining posts are **vacant** (`null`), so a party should list every post that it would accept.
-- A sealing's **`replaces`** is the revision on the party's current receipt, or 0 if it has sealed nothing in this round. A body without it counts as 0, so only a party's first list may leave it out. Any other revision gets 409 `stale_revision`, whose message gives the current one, and the list and its receipt stay as they were.
-- Sealing ignores an `idempotency-key`, so that nobody can test a guess at a list unseen.
-- The **record of keys** is `{"keys": [{"party": "blue", "clerk": "first", "issued_at": "2030-01-01T09:00:00.000Z"}]}`, where `clerk` is the name of the staff token. It shows nothing of a key itself. Keys from releases before the record still work, and have no entries. Once it has an entry, those releases won't start on the data.
-- An **error** is `{"error": code, "message": text}`, with a `field` if one input is at fault.
-- A round has at most 50 parties of 1,000,000 seats, and 100 committees. A list has at most 500 wishes of 8 conditions, and a request at most 1 MiB.
+A refusal's body is `{"error": code, "message": text}`. It also has a `field` if one input is at fault.
+
+### The record of keys, and the log
+
+Sealing isn't encryption, and a party is whoever has its key. Staff issue the keys, so they're trusted with them. The receipts, the record of keys and the log are the checks on staff.
+
+The record has an entry for each key, in which `clerk` is the name of the staff token. It shows nothing of a key itself.
+
+```json
+{"keys": [{"party": "blue", "clerk": "first", "issued_at": "2030-01-01T09:00:00.000Z"}]}
+```
+
+The log goes to standard error. It has an audit line for each of staff's requests to issue a key, with the clerk's name, the round's id and the party's code, and never the key. If the request then fails, a `not done` line follows. Lines can be lost in a crash, or if the log's disk is full or its reader stalls. So rely on the record, which is saved with the keys themselves.
 
 ## Sealing a list safely
 
-A request is sealed at most once, so a late copy of it can't undo a correction. `replaces` goes in the body, and counts for nothing in the query string or as an `If-Match` header.
+Each sealing says which revision it `replaces`. That's the revision on the party's current receipt, or 0 if it has sealed nothing in this round. Any other revision gets 409 `stale_revision`, whose message gives the current one, and the list and its receipt stay as they were. So a request is sealed at most once, and a late copy of it can't undo a correction.
+
+`replaces` goes in the body, and counts for nothing in the query string or as an `If-Match` header. A body without it counts as 0, so only a party's first list may leave it out. Sealing ignores an `idempotency-key`, so that nobody can test a guess at a list unseen.
 
 - **If a reply is lost,** send the same request again, with the same `replaces`. A 200 means that it's sealed now.
 - **If you get `stale_revision`,** this request sealed nothing. If the current revision is higher than you said, another request got in first. That may be your own first try, an older list of yours that was delayed, or someone else with your key, and the refusal can't tell you which. So send the list that you want now, with `replaces` set to the revision in the message, until you get a 200. Don't do that for a list that you've since corrected.
-- **If the receipts show a sealing that you can't account for,** ask staff for a new key, and seal your list again.
+- **Check that the public receipt is the one that you were last sent.** If it shows a sealing that you can't account for, ask staff for a new key, and seal your list again.
 - **If the closing time has passed,** a retry gets 409 `not_open`. The receipts say whether a list got in, and you can read the one that counted once the round has closed.
 
 Don't leave sealing to the last second. While a very large round closes, other writes wait, for about two seconds at the limits. That pause can make a last-second list in another round late.
@@ -148,7 +225,7 @@ To take a sound copy, stop the server with SIGTERM, wait until it has exited, co
 cp -RLp data copy-2030-01-01  # a folder that doesn't exist yet
 ```
 
-Keep the copy on another machine, and as private as the data, since whoever has it can read its lists.
+Keep the copy on another machine, and keep it private. Whoever can read the data folder, or a copy of it, can read the lists.
 
 To restore one, stop the server, set its folder aside, and put the whole copy in its place. Never mix the files of two folders. Then start the server with `DATA_THERE=1`, so that it refuses to start on an empty folder.
 
@@ -157,12 +234,20 @@ mv data data-set-aside
 cp -RLp copy-2030-01-01 data
 ```
 
-The service is then as it was when the copy was taken. Restore the newest, since a copy:
-- **Loses** all that was saved after it: rounds, follow-ups, withdrawals, results, lists and their receipts, and keys and their entries in the record. Those keys get 401.
-- **Brings back** keys that had since been replaced, which work again, and lists that had since been corrected, with their old revisions. So a late copy of a lost sealing can be sealed again. A round that had since closed or been withdrawn is open again.
-- **May publish differently.** A round that's open in the copy closes from the copy's lists, and at once if its time has passed. Its result, receipts and what-ifs may differ from those that were published, and a later follow-up starts from the new result. Even a round that had been withdrawn gets a result, and its lists are opened to their parties and staff.
+The service is then as it was when the copy was taken. Restore the newest copy, since an older one undoes more:
+- **It loses** all that was saved after it: rounds, follow-ups, withdrawals, results, lists and their receipts, and keys and their entries in the record. Those keys get 401.
+- **It brings back** keys that had since been replaced, which work again, and lists that had since been corrected, with their old revisions. So a late copy of a lost sealing can be sealed again. A round that had since closed or been withdrawn is open again.
+- **It may publish differently.** A round that's open in the copy closes from the copy's lists, and at once if its time has passed. Its result, receipts and what-ifs may differ from those that were published, and a later follow-up starts from the new result. Even a round that had been withdrawn gets a result, and its lists are opened to their parties and staff.
 
 So try an older copy on a port that only staff can reach, and compare its results with the published ones, before you serve it. For each round that's still open, withdraw it again if it had been withdrawn. Otherwise issue new keys, and have each party check its receipt and seal its list again.
+
+## Data from earlier releases
+
+This release opens the data of earlier ones. Take a copy before you upgrade, since you may not be able to go back.
+
+- Their rounds can be followed. Once a follow-up has been opened, releases from before follow-ups won't start on the data.
+- Keys from before the record of keys still work, and have no entries. Once the record has an entry, releases from before it won't start on the data.
+- They let in rounds that close after the year 9999, or that reserve an office twice. Such a round is still shown as it was published, and can be closed and followed.
 
 ## What's proved, and what isn't
 
