@@ -251,55 +251,62 @@ This release opens the data of earlier ones. Take a copy before you upgrade, sin
 
 ## What's proved, and what isn't
 
-The picking, in any round or follow-up (src/allocation.stet):
+A rule is *proved* if the compiler has shown that it holds for every possible input. A rule that's *only tested* has held for the inputs that the tests try. `stet prove --thorough` checks the proofs, and `stet test --thorough --scripts` runs the tests.
+
+### What's proved
+
+**The picking follows the rules,** in any round or follow-up (src/allocation.stet).
 - Each held post stays with its party, and counts as a pick that has been made.
-- Each turn goes to the party with the highest exact quotient, of those with seats and a wish that can be granted, and the tie rule settles every tie.
-- That party gets the first such wish on its list. The picking ends, and only when no party can pick.
+- Each turn goes to the party with the highest quotient, of those that have seats and a wish that can be granted. Quotients are compared exactly, and the tie rule settles every tie.
+- That party gets the first such wish on its list. The picking always ends, and only when no party can pick.
 - No post is given twice, no party has both posts of a committee, and no governing party has a reserved post. That's true of the held posts and the new picks together.
 
-The saved data, for every route and job (`State.rules`, which also checks each change as it's made):
-- Only staff open a round, withdraw one or issue a key. A round starts out open, with distinct codes and a closing time before the year 10000, and is opened or withdrawn only before its closing time. Unless it's a follow-up, it reserves no office twice.
-- A key is saved only together with one new entry in its round's record, which has its party, its caller's name and the time. No other entry is added, and none is changed or removed.
+**Nothing that the service does can save a change that breaks these rules** (src/state.stet). The service also checks each change as it's made.
+- Only staff open a round, withdraw one or issue a key. A round is opened or withdrawn only before its closing time.
+- A new round starts out open, and closes before the year 10000. No two of its parties have the same code, and nor do two of its committees. Unless it's a follow-up, it reserves no office twice.
+- A follow-up follows a closed round, and has that round's terms apart from seats and sides. A post is held only by the party that had it there, and no party takes a reserved post with it into the government. No round has two follow-ups that aren't withdrawn.
+- However long a chain of follow-ups is, no post is held twice, no party holds both posts of a committee, and no governing party holds a reserved post. This one is checked at each closing, and not at each change.
 - A round is saved as closed only once its time is up, with just its held posts and the picks from its lists. Its terms and held posts never change, and a closing or a withdrawal is final.
-- A follow-up follows a closed round, and has its terms apart from seats and sides. A post is held only by the party that had it there, and no party takes a reserved post with it into the government. No round has two follow-ups that aren't withdrawn.
-- However long a chain of follow-ups is, no post is held twice, no party holds both posts of a committee, and no governing party holds a reserved post. Each closing checks that too.
-- A caller who is signed in as a party can't act as staff, for a rival or in another round, and a staff token seals no list.
-- A list is changed only by a caller who is signed in as its party, before the closing time of an open round. Each change records its time and adds one to the revision, and no list is removed.
+- A key is saved only together with one new entry in its round's record, which has the party, the clerk's name and the time. No other entry is added, and none is changed or removed.
+- A list is changed only by someone who is signed in as its party, while its round is open and before the closing time. Each change records its time and adds one to the revision, and no list is removed.
+- Someone who is signed in as a party can't act as staff, for a rival or in another round. A staff token seals no list.
 
-What's taken in (`store_round`, `store_follow_up` and `store_list`):
-- A round with distinct codes, no office reserved twice and a closing time to come, before the year 10000, is accepted, and stored as it was sent.
-- A follow-up is accepted just when none of its refusals applies. It holds every post of the earlier result that staff didn't vacate, and changes no other round. Each party has the seats and the side that staff sent, or else those that it had in the earlier round. A refusal changes nothing.
-- A party's list is accepted if it's in time, names only the round's committees and parties, and its `replaces` is the current revision. The stored wishes are the ones that it wrote, in its order and with all of their conditions, and are the ones shown after closing.
-- Any other list is refused, and changes nothing. So once a list is sealed, a late copy of it can't undo the party's next one. No other route or job makes a sealed list.
+**Sound requests are accepted, and stored as they were sent** (src/rounds.stet, src/follow_ups.stet and src/lists.stet).
+- A round is accepted if it repeats no code, reserves no office twice, and has a closing time that's still to come and before the year 10000.
+- A follow-up is accepted just when none of the refusals above applies, and a refusal changes nothing. It holds every post of the earlier result that staff didn't vacate, and changes no other round. Each party has the seats and the side that staff sent, or else those that it had before.
+- A party's list is accepted if it's in time, names only the round's committees and parties, and replaces the current revision. The stored wishes are the ones that the party wrote, in its order and with all of their conditions, and they're the ones that are shown after closing.
+- Any other list is refused, and changes nothing. So once a list is sealed, a late copy of it can't undo the party's next one. The service has no other way to seal a list.
 
-What's shown:
-- A round's terms, closing time, `follows` and `held`, and the receipts, are the stored ones. Its `followed_by` is its follow-up that isn't withdrawn, if it has one.
-- An entry in the record of keys is shown with its stored party, clerk and time.
-- The turns are just the new picks, numbered from 1. Each shows its pick and its quotient, and names just the parties that were ahead and those that lost a tie under the round's rule. No party is said to have passed while it could pick.
-- The `committees` table and the parties' totals agree with the held posts, the new picks and each other. The table never shows one party in both posts of a committee, or a governing party in a reserved post (src/promises.stet).
-- A what-if replays the sealed lists from the same held posts, with just the one seat moved. Its `changes` has each chair and deputy's post that would change hands, and no other.
+**What's shown is true** (src/round_view.stet, src/report.stet, src/promises.stet and src/what_if.stet).
+- A round is shown with its stored terms, closing time, `follows` and `held`. Its `followed_by` is its follow-up that isn't withdrawn, if it has one.
+- The receipts are those of the stored lists. An entry in the record of keys is shown with its stored party, clerk and time.
+- A result's turns are just the new picks, numbered from 1. Each shows its pick, its seats and its divisor. It names just the parties that were ahead, and those that lost a tie under the round's rule. No party is said to have passed while it could pick.
+- A result's `committees` and its totals agree with the held posts, the new picks and each other. They never show one party in both posts of a committee, or a governing party in a reserved post.
+- A what-if replays the sealed lists from the same held posts, with just the one seat moved. Its `changes` has each post that would change hands, and no other.
 
-What's kept secret (src/privacy.stet, src/main.stet and package.stet):
+**Lists stay secret** (src/privacy.stet, src/main.stet and package.stet).
 - Until its round has closed, no reply to a GET or to a sealing tells anything of a list but its public receipt. That goes for refusals too.
 - After closing, only staff and the list's own party can learn more than the receipt and the result show. The result does show some wishes: each pick was one, and a party that passed had none that could be granted.
-- Wishes are unsealed only by the closing job, the rule that checks it, and two readers that answer only once the round has closed.
-- None of the service's own code can write to the log, except by a panic's message.
+- The service opens a list only to close its round, to check that closing, and to answer a request for the list or for a what-if once the round has closed.
+- The service's own code can't write to the log, except for the message of a *panic*, which is when it gives up on a request or a closing because of a bug.
 
-**Where the proofs stop.** They trust the toolchain's store and the machine's clock, and say nothing of a call that panics, or of restoring an older copy of the data. Those about what's taken in, shown and kept secret start once a request has been parsed, and end before its change is saved or its reply is written. So a sound request can still fail, as on a full disk.
+### What's only tested
 
-The secrecy proof leaves out the library's log lines, the replies to staff's four writes, and how long a reply takes. Someone with a party's key can tell a very long list from a short one before closing, by timing many refused sealings.
+- Signing in is only tested. So are which party a key is issued for, that a replaced key stops working, and who may use each route.
+- So is the way in and out of the proved code: reading and writing JSON, counting a missing `replaces` as 0, and passing on the right caller and inputs.
+- It's only tested that a valid withdrawal, request for a key or read of a list succeeds, and that a round does close on time and survives crashes, disk faults and requests that come at once.
+- It's only tested that the replies to staff's writes give no list away, and that sealing ignores an `idempotency-key`.
+- It's only tested that the record of keys is sent whole and in order, names the staff token, and outlasts crashes and a stalled log. The same goes for a key's audit line naming its party, and for the key never being logged.
+- Some parts of a reply are only tested: a round's `status`, the list of rounds, the order of `held`, and the reply to opening a round or a follow-up. So are which refusal a round, a list or a follow-up gets, its `field`, and the revision in `stale_revision`'s message.
+- It's only tested that data from the release before the record of keys still works, and that a restored copy keeps and loses what this page says.
 
-**Only tested:**
-- Signing in, which party a key is issued for, ending a replaced key, and who may use each route.
-- That handlers pass on the right caller and inputs, reading and writing JSON (where a missing `replaces` becomes 0), a round's `status`, and the list of rounds.
-- That a valid withdrawal, key request or read of a list succeeds, and that a round does close on time and survives crashes, disk faults and races.
-- That staff's writes give no list away, and that sealing ignores an `idempotency-key`.
-- That the record of keys is sent whole and in order, names the staff token, and outlasts crashes and a stalled log.
-- That the audit line for a key names its party, and that the key isn't logged.
-- Which refusal a round, a list or a follow-up gets, its `field`, and the revision in `stale_revision`'s message.
-- That data from the release before the record of keys still works, and what a restored copy keeps and loses.
-- The order of `held`, and the reply to opening a round or a follow-up.
+The tests also compare the picking with a separate, simple model of the rules. test/largest_round.stet runs the built server at its limits, and slow/long_record.stet, which is run by hand, reads a record of a million keys.
 
-The sequence is also compared with a separate model, and test/largest_round.stet runs the built server at its limits. slow/long_record.stet, which is run by hand, reads a record of a million keys.
+### Where the proofs stop
 
-Sealing isn't encryption. Whoever can read the data folder can read the lists. And a party is whoever has its key, which staff issue. So a party should check that the public receipt is the one that it was last sent.
+- They trust the machine's clock, and the toolchain's code for storing data.
+- They say nothing of a call that panics, or of what happens when an older copy of the data is restored.
+- Those about what's accepted, shown and kept secret start once a request has been read, and end before its change is saved or its reply is written. So a sound request can still fail, as on a full disk.
+- The proof of secrecy leaves out the lines that the server library logs, and the replies to staff's four writes, which open, follow or withdraw a round, or issue a key.
+- It also leaves out how long a reply takes. Someone with a party's key can tell a very long list from a short one before closing, by timing many refused sealings.
+- No proof keeps a list from someone who can read the data folder, or stops someone who has a party's key from acting as that party.
