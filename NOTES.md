@@ -41,6 +41,7 @@ SPEC.md and README.md give the rest.
 - A key can be issued whatever its round's status, and gets an entry as any other does. The record is in the order of issue, even if the clock was set back.
 - A party's revision carries on when its key is replaced.
 - A list counts from when it's saved, and not from when it arrives. Its time is the millisecond at which its turn to be saved comes, once all of it has arrived. At the closing time exactly, it is late.
+- A request to read a list that was never sealed gets 404, but only after closing, and only for its party and staff.
 - Every other refusal of a list comes before `stale_revision`, which is the same whether or not the wishes match the sealed ones.
 - A `replaces` that's null, has an exponent or is over 2^63 - 1 gets 400, like one that's negative or isn't a whole number.
 

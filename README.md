@@ -261,7 +261,7 @@ A rule is *proved* if the compiler has shown that it holds for every possible in
 - That party gets the first such wish on its list. The picking always ends, and only when no party can pick.
 - No post is given twice, no party has both posts of a committee, and no governing party has a reserved post. That's true of the held posts and the new picks together.
 
-**Nothing that the service does can save a change that breaks these rules** (src/state.stet). The service also checks each change as it's made.
+**Nothing that the service does can save a change that breaks these rules** (src/state.stet and src/access.stet). The service also checks each change as it's made.
 - Only staff open a round, withdraw one or issue a key. A round is opened or withdrawn only before its closing time.
 - A new round starts out open, and closes before the year 10000. No two of its parties have the same code, and nor do two of its committees. Unless it's a follow-up, it reserves no office twice.
 - A follow-up follows a closed round, and has that round's terms apart from seats and sides. A post is held only by the party that had it there, and no party takes a reserved post with it into the government. No round has two follow-ups that aren't withdrawn.
